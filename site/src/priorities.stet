@@ -1,0 +1,78 @@
+// The table that a student edits, and the one question that the parser asks of it.
+
+pub table Operator | symbol: Str | title: Str {
+  add              | "+"         | "plus"
+  subtract         | "-"         | "minus"
+  multiply         | "*"         | "times"
+  divide           | "/"         | "divide"
+  remainder        | "%"         | "remainder"
+  power            | "^"         | "power"
+  negate           | "neg"       | "minus sign"
+}
+
+// There are as many levels as operators, so that they can be put in any order.
+pub const top_level = 7
+
+// An operator on a higher level binds tighter.
+pub type Level = Int where 1 <= it <= top_level
+pub type Grouping = left | right
+
+// Grouping belongs to a level and not to an operator, so two that tie can't disagree about it.
+pub data Priorities { levels: [Level; 7], groupings: [Grouping; 7] }
+
+pub table Preset | label: Str      | hint: Str {
+  standard       | "Maths"         | "As in school, and in Python"
+  spreadsheet    | "Spreadsheet"   | "A minus sign beats a power, and powers group left"
+  leftward       | "Left to right" | "As on a pocket calculator, and in Smalltalk"
+  rightward      | "Right to left" | "As in APL"
+}
+
+pub fn Preset.priorities(self) -> Priorities {
+  match self {
+    :standard =>
+      Priorities { levels: [2, 2, 4, 4, 4, 6, 5], groupings: [:left; 7] }.with_grouping(6, :right)
+    :spreadsheet => Priorities { levels: [2, 2, 4, 4, 4, 5, 6], groupings: [:left; 7] }
+    :leftward => Priorities { levels: [4, 4, 4, 4, 4, 4, 5], groupings: [:left; 7] }
+    :rightward => Priorities { levels: [4; 7], groupings: [:right; 7] }
+  }
+}
+
+pub fn Priorities.level(self, operator: Operator) -> Level { @levels[Int(operator)] }
+
+pub fn Priorities.grouping(self, level: Level) -> Grouping { @groupings[level - 1] }
+
+pub fn Priorities.with_level(self, operator: Operator, level: Level) -> Priorities {
+  claim every other: Operator {
+    result.level(other) == if other == operator { level } else { @level(other) }
+  }
+
+  claim result.groupings == @groupings
+
+  var changed = self
+  changed.levels[Int(operator)] = level
+  changed
+}
+
+pub fn Priorities.with_grouping(self, level: Level, grouping: Grouping) -> Priorities {
+  claim every other: Level {
+    result.grouping(other) == if other == level { grouping } else { @grouping(other) }
+  }
+
+  claim result.levels == @levels
+
+  var changed = self
+  changed.groupings[level - 1] = grouping
+  changed
+}
+
+// Two operators want the value that stands between them. Does the one on its left get it?
+pub fn Priorities.goes_first(self, left: Operator, right: Operator) -> Bool {
+  claim if @level(left) > @level(right) { result }
+  claim if @level(left) < @level(right) { not result }
+  claim if @level(left) == @level(right) { result == (@grouping(@level(right)) == :left) }
+
+  match @grouping(@level(left)) {
+    :left => @level(left) >= @level(right)
+    :right => @level(left) > @level(right)
+  }
+}
