@@ -18,6 +18,11 @@ pub type Kind =
 
 pub data Token { kind: Kind, text: Text }
 
+// The token's text, without a call's opening bracket.
+pub fn Token.name(self) -> Str {
+  if @kind == :call { @text.cut('(').0 } else { @text }
+}
+
 pub fn scan(text: Str) -> List<Token> {
   var characters = List<Char>(), tokens = List<Token>()
   for character in text.chars { characters.push(character) }

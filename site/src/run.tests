@@ -1,0 +1,66 @@
+import ./priorities { Preset }
+import ./tokens { scan }
+
+fn run_of(text: Str, preset: Preset = :standard) -> Run { parse(scan(text), preset.priorities()) }
+
+fn bracketed(text: Str, preset: Preset = :standard) -> Text {
+  :parsed(tree) = run_of(text, preset).outcome else return "stopped"
+  tree.bracketed(scan(text))
+}
+
+fn postfix(text: Str) -> Text {
+  :parsed(tree) = run_of(text).outcome else return "stopped"
+  tree.postfix(scan(text))
+}
+
+test "the moves are the textbook's" {
+  expect run_of("1 + 2 * 3 - 4").moves == [
+    :plant, :push(:add, none), :plant, :push(:multiply, :add), :plant,
+    :pop(3, :multiply, :subtract), :pop(1, :add, :subtract), :push(:subtract, none), :plant,
+    :pop(5, :subtract, none), :finish,
+  ]
+  expect run_of("f(-x, (1))").moves == [
+    :push_call, :push_sign, :plant, :pop(1, :negate, none), :end_argument, :push_bracket, :plant,
+    :close_bracket(4), :close_call(0, 2), :finish,
+  ]
+}
+
+test "the standard table reads expressions as at school" {
+  expect bracketed("8 - 3 - 2") == "((8 - 3) - 2)"
+  expect bracketed("2 ^ 3 ** 2") == "(2 ^ (3 ^ 2))"
+  expect bracketed("-2 ^ 2") == "(-(2 ^ 2))"
+  expect bracketed("2 ^ -3 * 4") == "((2 ^ (-3)) * 4)"
+  expect bracketed("1 - --x") == "(1 - (-(-x)))"
+  expect bracketed("(((7)))") == "7"
+  expect bracketed("f() + g(1 + 2, h(3))") == "(f() + g((1 + 2), h(3)))"
+}
+
+test "another table gives another tree" {
+  expect bracketed("-2 ^ 3 ^ 2", :spreadsheet) == "(((-2) ^ 3) ^ 2)"
+  expect bracketed("1 + 2 * 3", :leftward) == "((1 + 2) * 3)"
+  expect bracketed("-1 * 2 + 3", :rightward) == "(-(1 * (2 + 3)))"
+  expect bracketed("(1 * 2) + 3", :rightward) == "((1 * 2) + 3)"
+}
+
+test "postfix tells a sign from a subtraction, and counts arguments" {
+  expect postfix("3 + 4 * 2 / (1 - 5) ^ 2 ^ 3") == "3 4 2 * 1 5 - 2 3 ^ ^ / +"
+  expect postfix("-a - b") == "a neg b -"
+  expect postfix("max(1, min(2, 3), f())") == "1 2 3 min:2 f:0 max:3"
+}
+
+test "malformed input stops at the offending token" {
+  expect run_of("").outcome == :stopped(0, :missing_value)
+  expect run_of("1 +").outcome == :stopped(2, :missing_value)
+  expect run_of("1 + * 2 $").outcome == :stopped(2, :missing_value)
+  expect run_of("()").outcome == :stopped(1, :missing_value)
+  expect run_of("f(1,)").outcome == :stopped(3, :missing_value)
+  expect run_of("f(,1)").outcome == :stopped(1, :missing_value)
+  expect run_of("2 x").outcome == :stopped(1, :missing_operator)
+  expect run_of("(1)(2)").outcome == :stopped(3, :missing_operator)
+  expect run_of("1 + 2) * 3").outcome == :stopped(3, :unopened)
+  expect run_of("1 * (2 + (3)").outcome == :stopped(8, :unclosed(2))
+  expect run_of("f((1, 2))").outcome == :stopped(3, :stray_comma)
+  expect run_of("1, 2").outcome == :stopped(1, :stray_comma)
+  expect run_of("1 $ 2").outcome == :stopped(1, :unreadable)
+  expect run_of("1 + 1.2.3").outcome == :stopped(2, :unreadable)
+}

@@ -1,0 +1,36 @@
+// What waits on the stack.
+import ./priorities { Operator }
+import ./tree { Tree }
+
+// Each entry keeps the trees that are already its own. So an operator can never come off the stack
+// and find that an operand is missing.
+pub type Waiting =
+  | infix(at: Int, operator: Operator, left: Tree)
+  | sign(at: Int)
+  | bracket(at: Int)
+  | call(at: Int, arguments: List<Tree>)
+
+pub fn Waiting.at(self) -> Int {
+  match self {
+    :infix(at, _, _) | :sign(at) | :bracket(at) | :call(at, _) => at
+  }
+}
+
+pub fn Waiting.operator(self) -> Operator? {
+  match self {
+    :infix(_, operator, _) => operator
+    :sign(_) => Operator.negate
+    :bracket(_) | :call(_, _) => none
+  }
+}
+
+pub fn Waiting.trees(self) -> List<Tree> {
+  match self {
+    :infix(_, _, left) => [left]
+    :call(_, arguments) => arguments
+    :sign(_) | :bracket(_) => []
+  }
+}
+
+// This is none if the stack is empty, or has a bracket on top.
+pub fn top_operator(stack: [Waiting]) -> Operator? { (try stack.last()).operator() }

@@ -1,0 +1,41 @@
+// An expression's tree, and the two ways to write one out.
+import ./priorities { Operator }
+import ./tokens { Token }
+
+// `at` is the position of a node's token in the input. A `group` records that its tree was typed in
+// brackets. It has no token of its own, and isn't drawn.
+pub type Tree =
+  | leaf(at: Int)
+  | negation(at: Int, operand: Tree)
+  | binary(at: Int, operator: Operator, left: Tree, right: Tree)
+  | call(at: Int, arguments: List<Tree>)
+  | group(inner: Tree)
+
+// Each operator gets one pair of brackets, whichever ones were typed.
+pub fn Tree.bracketed(self, tokens: [Token]) -> Text {
+  match self {
+    :leaf(at) => tokens[at].text
+    :negation(_, operand) => "(-{operand.bracketed(tokens)})"
+    :binary(_, operator, left, right) =>
+      "({left.bracketed(tokens)} {operator.symbol} {right.bracketed(tokens)})"
+    :call(at, arguments) =>
+      "{tokens[at].text}{arguments.map(argument => argument.bracketed(tokens)).join(", ")})"
+    :group(inner) => inner.bracketed(tokens)
+  }
+}
+
+// Postfix has no brackets to tell how many operands something takes. So a minus sign is written
+// "neg", and a function has its number of arguments, as in "max:2".
+pub fn Tree.postfix(self, tokens: [Token]) -> Text {
+  match self {
+    :leaf(at) => tokens[at].text
+    :negation(_, operand) => "{operand.postfix(tokens)} {Operator.negate.symbol}"
+    :binary(_, operator, left, right) =>
+      "{left.postfix(tokens)} {right.postfix(tokens)} {operator.symbol}"
+    :call(at, arguments) => {
+      operands = arguments.map(argument => "{argument.postfix(tokens)} ").join("")
+      "{operands}{tokens[at].name()}:{arguments.size}"
+    }
+    :group(inner) => inner.postfix(tokens)
+  }
+}
