@@ -1,5 +1,6 @@
 // A whole parse, from the first move to the last.
 import ./priorities { Priorities }
+import ./rules/contents
 import ./tokens { Token }
 import ./tree { Tree }
 import ./yard { Move, Problem, Yard }
@@ -10,6 +11,10 @@ pub type Outcome = parsed(Tree) | stopped(at: Int, problem: Problem)
 pub data Run { moves: List<Move>, outcome: Outcome }
 
 pub fn parse(tokens: [Token], priorities: Priorities) -> Run {
+  claim if result.outcome is :parsed(tree) {
+    contents.of_tree(tree) == contents.typed(tokens, tokens.size)
+  }
+
   var yard = Yard(tokens, priorities), moves = List<Move>()
   loop {
     move = yard.step()

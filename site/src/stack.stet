@@ -32,5 +32,15 @@ pub fn Waiting.trees(self) -> List<Tree> {
   }
 }
 
+// The tree that this entry becomes when it's given its last operand.
+pub fn Waiting.completed(self, take last: Tree) -> Tree {
+  match self {
+    :infix(at, operator, left) => :binary(at, operator, left, last)
+    :sign(at) => :negation(at, last)
+    :bracket(_) => :group(last)
+    :call(at, arguments) => :call(at, arguments + [last])
+  }
+}
+
 // This is none if the stack is empty, or has a bracket on top.
 pub fn top_operator(stack: [Waiting]) -> Operator? { (try stack.last()).operator() }

@@ -1,8 +1,9 @@
 // The shunting-yard method, one move at a time.
 import ./priorities { Operator, Priorities }
+import ./rules/contents
+import ./stack { Waiting, top_operator }
 import ./tokens { Kind, Token }
 import ./tree { Tree }
-import ./stack { Waiting }
 
 pub type Problem =
   | unreadable
@@ -36,6 +37,9 @@ pub type Yard {
   pub readonly stack: List<Waiting> = [],
   pub readonly value: Tree? = none,
 }
+  claim @position <= @tokens.size
+  // All that has been read is on the stack or in a tree, once, and in the order that it was typed.
+  claim contents.of_yard(@stack, @value) == contents.typed(@tokens, @position)
 
 pub fn Yard.new(tokens: [Token], priorities: Priorities) -> Yard { Yard { tokens, priorities } }
 
@@ -51,6 +55,12 @@ pub fn Yard.trees(self) -> List<Tree> {
 
 // Makes one move. To finish or to stop changes nothing.
 pub fn Yard.step(edit self) -> Move {
+  claim identical(@tokens, old @tokens) and identical(@priorities, old @priorities)
+  claim if result is :finish | :stop(_) { identical(self, old self) }
+  claim if result == :finish {
+    @position == @tokens.size and @stack.is_empty() and @value is not none
+  }
+
   if @next_kind() is some(:bad_number | :unknown) { return :stop(:unreadable) }
   value = copy @value else return @begin_value()
 
@@ -62,41 +72,45 @@ pub fn Yard.step(edit self) -> Move {
 }
 
 fn Yard.begin_value(edit self) -> Move {
-  match (@next_kind(), @stack.last()) {
-    (some(:number | :name), _) => {
+  proved require @value is none
+
+  move: Move = match @next_kind() {
+    some(:number | :name) => {
       @value = :leaf(@position)
-      @position += 1
       :plant
     }
-    (some(:operator(:subtract)), _) => {
+    some(:operator(:subtract)) => {
       @stack.push(:sign(@position))
-      @position += 1
       :push_sign
     }
-    (some(:open), _) => {
+    some(:open) => {
       @stack.push(:bracket(@position))
-      @position += 1
       :push_bracket
     }
-    (some(:call), _) => {
+    some(:call) => {
       @stack.push(:call(@position, []))
-      @position += 1
       :push_call
     }
-    (some(:close), some(:call(at, []))) => {
-      _ = @stack.pop()
+    some(:close) if @stack.last() is some(:call(_, [])) => {
+      at = take_top(edit @stack).at()
       @value = :call(at, [])
-      @position += 1
       :close_call(at, 0)
     }
-    else => :stop(:missing_value)
+    else => return :stop(:missing_value)
   }
+
+  @position += 1
+  move
 }
 
 fn Yard.meet_operator(edit self, incoming: Operator, take value: Tree) -> Move {
-  rival = stack.top_operator(@stack)
+  proved require identical(@value, some(value)) and @next_kind() == some(:operator(incoming))
+
+  rival = top_operator(@stack)
   if rival is some(waiting) and @priorities.goes_first(waiting, incoming) {
-    return :pop(@pop_operator(value), waiting, incoming)
+    top = take_top(edit @stack)
+    @value = top.completed(value)
+    return :pop(top.at(), waiting, incoming)
   }
 
   @stack.push(:infix(@position, incoming, value))
@@ -107,49 +121,48 @@ fn Yard.meet_operator(edit self, incoming: Operator, take value: Tree) -> Move {
 
 // A comma, a closing bracket and the end of the input each clear the stack down to a bracket.
 fn Yard.meet_ending(edit self, take value: Tree) -> Move {
-  if stack.top_operator(@stack) is some(waiting) {
-    return :pop(@pop_operator(value), waiting, none)
+  proved require identical(@value, some(value)) and @next_kind() is some(:comma | :close) | none
+
+  if top_operator(@stack) is some(waiting) {
+    top = take_top(edit @stack)
+    @value = top.completed(value)
+    return :pop(top.at(), waiting, none)
   }
 
-  top = copy @stack.last()
-  match (@next_kind(), top) {
-    (none, none) => :finish
-    (none, some(bracket)) => :stop(:unclosed(bracket.at()))
-    (some(:comma), some(:call(at, arguments))) => {
-      _ = @stack.pop()
-      @stack.push(:call(at, arguments + [value]))
-      @value = none
-      @position += 1
-      :end_argument
-    }
-    (some(:comma), _) => :stop(:stray_comma)
-    (some(:close), some(:bracket(at))) => {
-      _ = @stack.pop()
-      @value = :group(value)
-      @position += 1
-      :close_bracket(at)
-    }
-    (some(:close), some(:call(at, arguments))) => {
-      _ = @stack.pop()
-      @value = :call(at, arguments + [value])
-      @position += 1
-      :close_call(at, arguments.size + 1)
-    }
-    else => :stop(:unopened)
+  match @next_kind() {
+    some(:comma) => @end_argument(value)
+    some(_) => @close(value)
+    none => if @stack.last() is some(bracket) { :stop(:unclosed(bracket.at())) } else { :finish }
   }
 }
 
-// Makes the top operator the root of a tree, and returns where its token is.
-fn Yard.pop_operator(edit self, take operand: Tree) -> Int {
-  match @stack.pop() {
-    some(:sign(at)) => {
-      @value = :negation(at, operand)
-      at
-    }
-    some(:infix(at, operator, left)) => {
-      @value = :binary(at, operator, left, operand)
-      at
-    }
-    else => never
+fn Yard.end_argument(edit self, take value: Tree) -> Move {
+  proved require identical(@value, some(value)) and @next_kind() == some(:comma)
+
+  if @stack.last() is not some(:call(_, _)) { return :stop(:stray_comma) }
+  :call(at, arguments) = take_top(edit @stack) else never
+  @stack.push(:call(at, arguments + [value]))
+  @value = none
+  @position += 1
+  :end_argument
+}
+
+fn Yard.close(edit self, take value: Tree) -> Move {
+  proved require identical(@value, some(value)) and @next_kind() == some(:close)
+  proved require top_operator(@stack) is none
+
+  top = @stack.pop() else return :stop(:unopened)
+  @value = top.completed(value)
+  @position += 1
+  if top is :call(at, earlier) {
+    :close_call(at, earlier.size + 1)
+  } else {
+    :close_bracket(top.at())
   }
+}
+
+fn take_top(edit entries: List<Waiting>) -> Waiting {
+  proved require not entries.is_empty()
+
+  entries.pop() else never
 }
