@@ -1,6 +1,7 @@
 // A whole parse, from the first move to the last.
 import ./priorities { Priorities }
 import ./rules/contents
+import ./rules/order
 import ./tokens { Token }
 import ./tree { Tree }
 import ./yard { Move, Problem, Yard }
@@ -14,6 +15,8 @@ pub fn parse(tokens: [Token], priorities: Priorities) -> Run {
   claim if result.outcome is :parsed(tree) {
     contents.of_tree(tree) == contents.typed(tokens, tokens.size)
   }
+
+  claim if result.outcome is :parsed(tree) { order.obeys(tree, priorities) }
 
   var yard = Yard(tokens, priorities), moves = List<Move>()
   loop {

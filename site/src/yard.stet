@@ -1,6 +1,7 @@
 // The shunting-yard method, one move at a time.
 import ./priorities { Operator, Priorities }
 import ./rules/contents
+import ./rules/order
 import ./stack { Waiting, top_operator }
 import ./tokens { Kind, Token }
 import ./tree { Tree }
@@ -40,6 +41,14 @@ pub type Yard {
   claim @position <= @tokens.size
   // All that has been read is on the stack or in a tree, once, and in the order that it was typed.
   claim contents.of_yard(@stack, @value) == contents.typed(@tokens, @position)
+  // All that has been built obeys the table, and can be joined to the operators on either side.
+  claim order.stack_obeys(@stack, @priorities)
+  claim if @value is some(tree) {
+    order.obeys(tree, @priorities) and order.may_follow(top_operator(@stack), tree, @priorities)
+  }
+  claim if @value is some(tree) and @tokens.get(@position)?.kind is some(:operator(next)) {
+    order.may_precede(tree, next, @priorities)
+  }
 
 pub fn Yard.new(tokens: [Token], priorities: Priorities) -> Yard { Yard { tokens, priorities } }
 
@@ -59,6 +68,17 @@ pub fn Yard.step(edit self) -> Move {
   claim if result is :finish | :stop(_) { identical(self, old self) }
   claim if result == :finish {
     @position == @tokens.size and @stack.is_empty() and @value is not none
+  }
+
+  // The top operator is popped just when it's due, and no other operator ever leaves.
+  spec is_due =
+    order.must_leave(old @stack, old @value is not none, old @next_kind(), old @priorities)
+  claim (result is :pop(_, _, _)) == is_due
+  claim if is_due { identical(@stack[..], (old @stack)[..old @stack.size - 1]) }
+  claim if not is_due {
+    every depth, entry in old @stack {
+      entry.operator() is none or (depth < @stack.size and identical(@stack[depth], entry))
+    }
   }
 
   if @next_kind() is some(:bad_number | :unknown) { return :stop(:unreadable) }
