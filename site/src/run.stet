@@ -1,17 +1,25 @@
 // A whole parse, from the first move to the last.
 import ./priorities { Priorities }
 import ./rules/contents
+import ./rules/grammar
 import ./rules/order
 import ./tokens { Token }
 import ./tree { Tree }
 import ./yard { Move, Problem, Yard }
 
 // A parse that stops at the end of the input has an `at` that's one past the last token.
-pub type Outcome = parsed(Tree) | stopped(at: Int, problem: Problem)
+pub type Outcome = parsed(Tree) | stopped(at: Size, problem: Problem)
 
 pub data Run { moves: List<Move>, outcome: Outcome }
 
 pub fn parse(tokens: [Token], priorities: Priorities) -> Run {
+  claim terminates
+  claim match result.outcome {
+    :parsed(_) => every at in 0..=tokens.size { grammar.problem_at(tokens, at) is none }
+    :stopped(at, problem) => grammar.problem_at(tokens, at) == some(problem)
+      and every earlier in 0..at { grammar.problem_at(tokens, earlier) is none }
+  }
+
   claim if result.outcome is :parsed(tree) {
     contents.of_tree(tree) == contents.typed(tokens, tokens.size)
   }
@@ -20,6 +28,8 @@ pub fn parse(tokens: [Token], priorities: Priorities) -> Run {
 
   var yard = Yard(tokens, priorities), moves = List<Move>()
   loop {
+    decreases yard.work_left()
+
     move = yard.step()
     moves.push(move)
     match move {

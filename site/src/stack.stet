@@ -5,12 +5,12 @@ import ./tree { Tree }
 // Each entry keeps the trees that are already its own. So an operator can never come off the stack
 // and find that an operand is missing.
 pub type Waiting =
-  | infix(at: Int, operator: Operator, left: Tree)
-  | sign(at: Int)
-  | bracket(at: Int)
-  | call(at: Int, arguments: List<Tree>)
+  | infix(at: Size, operator: Operator, left: Tree)
+  | sign(at: Size)
+  | bracket(at: Size)
+  | call(at: Size, arguments: List<Tree>)
 
-pub fn Waiting.at(self) -> Int {
+pub fn Waiting.at(self) -> Size {
   match self {
     :infix(at, _, _) | :sign(at) | :bracket(at) | :call(at, _) => at
   }

@@ -5,10 +5,10 @@ import ./tokens { Token }
 // `at` is the position of a node's token in the input. A `group` records that its tree was typed in
 // brackets. It has no token of its own, and isn't drawn.
 pub type Tree =
-  | leaf(at: Int)
-  | negation(at: Int, operand: Tree)
-  | binary(at: Int, operator: Operator, left: Tree, right: Tree)
-  | call(at: Int, arguments: List<Tree>)
+  | leaf(at: Size)
+  | negation(at: Size, operand: Tree)
+  | binary(at: Size, operator: Operator, left: Tree, right: Tree)
+  | call(at: Size, arguments: List<Tree>)
   | group(inner: Tree)
 
 // Each operator gets one pair of brackets, whichever ones were typed.

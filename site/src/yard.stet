@@ -1,6 +1,7 @@
 // The shunting-yard method, one move at a time.
 import ./priorities { Operator, Priorities }
 import ./rules/contents
+import ./rules/grammar
 import ./rules/order
 import ./stack { Waiting, top_operator }
 import ./tokens { Kind, Token }
@@ -12,7 +13,7 @@ pub type Problem =
   | missing_operator
   | stray_comma
   | unopened
-  | unclosed(at: Int)
+  | unclosed(at: Size)
 
 // A `rival` is the other operator, if the table had to decide between two. Each `at` is the token
 // that leaves the stack.
@@ -22,10 +23,10 @@ pub type Move =
   | push_bracket
   | push_call
   | push(operator: Operator, rival: Operator?)
-  | pop(at: Int, operator: Operator, rival: Operator?)
+  | pop(at: Size, operator: Operator, rival: Operator?)
   | end_argument
-  | close_bracket(at: Int)
-  | close_call(at: Int, arguments: Int)
+  | close_bracket(at: Size)
+  | close_call(at: Size, arguments: Int)
   | finish
   | stop(Problem)
 
@@ -49,6 +50,12 @@ pub type Yard {
   claim if @value is some(tree) and @tokens.get(@position)?.kind is some(:operator(next)) {
     order.may_precede(tree, next, @priorities)
   }
+  // All that has been read is well formed, and the stack knows what may come next.
+  claim every at in 0..@position { grammar.problem_at(@tokens, at) is none }
+  claim (@value is none) == grammar.needs_value(@tokens, @position)
+  claim grammar.stacked_brackets(@stack) == grammar.open_brackets(@tokens, @position)
+  claim grammar.follows_call(@tokens, @position)
+    == (@value is none and @stack.last() is some(:call(_, [])))
 
 pub fn Yard.new(tokens: [Token], priorities: Priorities) -> Yard { Yard { tokens, priorities } }
 
@@ -61,6 +68,9 @@ pub fn Yard.trees(self) -> List<Tree> {
   if @value is some(newest) { trees.push(newest) }
   trees
 }
+
+// A token is read once, and leaves the stack at most once.
+pub spec fn Yard.work_left(self) -> Int { 2 * (@tokens.size - @position) + @stack.size }
 
 // Makes one move. To finish or to stop changes nothing.
 pub fn Yard.step(edit self) -> Move {
@@ -80,6 +90,13 @@ pub fn Yard.step(edit self) -> Move {
       entry.operator() is none or (depth < @stack.size and identical(@stack[depth], entry))
     }
   }
+
+  // It stops only at an offending token. Operators may be popped first, since that's how the
+  // method finds out that a bracket is missing.
+  spec offence = grammar.problem_at(old @tokens, old @position)
+  claim if result is :stop(problem) { offence == some(problem) }
+  claim if result == :finish { offence is none }
+  claim result is :finish | :stop(_) or @work_left() < (old self).work_left()
 
   if @next_kind() is some(:bad_number | :unknown) { return :stop(:unreadable) }
   value = copy @value else return @begin_value()
