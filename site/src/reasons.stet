@@ -23,17 +23,20 @@ pub fn action(move: Move, yard: Yard) -> Text {
 pub fn reason(move: Move, yard: Yard) -> Text {
   match move {
     :plant => "A value has nothing to wait for, so it goes straight to the row of trees."
-    :push_sign => "There's no value on its left, so this minus is a sign and not a subtraction. It waits for its one operand."
+    :push_sign =>
+      "There's no value on its left, so this minus is a sign. It waits for its one operand."
     :push_bracket =>
       "An opening bracket is a wall. Nothing below it can leave the stack until it's closed."
-    :push_call => "A name and a bracket begin a call. It waits for its arguments, and walls off the stack below it."
+    :push_call =>
+      "A name and a bracket begin a call. It walls off the stack, and waits for its arguments."
     :push(_, none) if yard.stack.is_empty() =>
       "The stack is empty, so it has no rival. It waits there for its right operand."
     :push(_, none) =>
       "A bracket is on top of the stack, so it has no rival. It waits there for its right operand."
-    :push(incoming, some(waiting)) => "{ruling(incoming, waiting, yard.priorities)} So the new `{incoming.symbol}` goes on top, and will leave first."
+    :push(incoming, some(waiting)) => ruling(incoming, waiting, yard.priorities)
+      + " So the new `{incoming.symbol}` goes on top, and will leave first."
     :pop(_, waiting, some(incoming)) =>
-      "{ruling(waiting, incoming, yard.priorities)} So the waiting `{waiting.symbol}` goes first."
+      ruling(waiting, incoming, yard.priorities) + " So the waiting `{waiting.symbol}` goes first."
     :pop(_, _, none) => ending(yard)
     :end_argument =>
       "The argument is now one tree. The comma is dropped, and the call waits for another."
@@ -53,7 +56,8 @@ fn ruling(winner: Operator, loser: Operator, priorities: Priorities) -> Text {
     return "`{winner.symbol}` on level {level} binds tighter than `{loser.symbol}` on level {other}."
   }
 
-  "`{winner.symbol}` ties with `{loser.symbol}` on level {level}, which groups to the {priorities.grouping(level).name}."
+  side = priorities.grouping(level).name
+  "`{winner.symbol}` ties with `{loser.symbol}` on level {level}, which groups to the {side}."
 }
 
 fn ending(yard: Yard) -> Text {

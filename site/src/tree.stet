@@ -11,6 +11,19 @@ pub type Tree =
   | call(at: Size, arguments: List<Tree>)
   | group(inner: Tree)
 
+// A tree as it's drawn, with just a token at each node.
+pub data Node { at: Size, children: List<Node> }
+
+pub fn Tree.root(self) -> Node {
+  match self {
+    :leaf(at) => Node { at, children: [] }
+    :negation(at, operand) => Node { at, children: [operand.root()] }
+    :binary(at, _, left, right) => Node { at, children: [left.root(), right.root()] }
+    :call(at, arguments) => Node { at, children: arguments.map(argument => argument.root()) }
+    :group(inner) => inner.root()
+  }
+}
+
 // Each operator gets one pair of brackets, whichever ones were typed.
 pub fn Tree.bracketed(self, tokens: [Token]) -> Text {
   match self {

@@ -1,0 +1,81 @@
+// A parse as the page shows it: a frame for the start, and then one for each move.
+import ./priorities { Operator, Priorities }
+import ./reasons
+import ./tokens { Token }
+import ./tree { Node }
+import ./yard { Move, Yard }
+
+pub type Place = input | stack | tree | dropped
+
+// Tokens go by their positions in the input. `subject` is the one that the move was about, and
+// `rival` is the one that the table weighed it against.
+pub data Frame {
+  move: Move? = none,
+  action: Text,
+  reason: Text,
+  subject: Int? = none,
+  rival: Int? = none,
+  next: Size = 0,
+  stack: List<Size> = [],
+  trees: List<Node> = [],
+  postfix: Text = "",
+}
+
+pub fn record(tokens: [Token], priorities: Priorities) -> List<Frame> {
+  var yard = Yard(tokens, priorities)
+  var frames: List<Frame> = [
+    Frame {
+      action: "Ready to parse",
+      reason: "Press Play or Next. Values go straight to the row of trees, and operators wait on the stack.",
+    },
+  ]
+  loop {
+    before = copy yard
+    move = yard.step()
+    frames.push(frame_of(before, move, yard))
+    if move is :finish | :stop(_) { return frames }
+  }
+}
+
+fn frame_of(before: Yard, move: Move, after: Yard) -> Frame {
+  trees = after.trees()
+  Frame {
+    move,
+    action: reasons.action(move, before),
+    reason: reasons.reason(move, before),
+    subject: match move {
+      :pop(at, _, _) | :close_call(at, _) => at
+      :finish => none
+      else => before.position
+    },
+    rival: match move {
+      :pop(_, _, some(_)) => before.position
+      :push(_, some(_)) | :stop(:unclosed(_)) => before.stack[before.stack.size - 1].at()
+      else => none
+    },
+    next: after.position,
+    stack: after.stack.map(waiting => waiting.at()),
+    trees: trees.map(tree => tree.root()),
+    postfix: trees.map(tree => tree.postfix(after.tokens)).join(" "),
+  }
+}
+
+pub fn Frame.place_of(self, at: Size) -> Place {
+  if at >= @next { return :input }
+  if @stack.has(at) { return :stack }
+  if holds(@trees, at) { :tree } else { :dropped }
+}
+
+fn holds(nodes: [Node], at: Size) -> Bool {
+  nodes.any(node => node.at == at or holds(node.children, at))
+}
+
+// What each token is called once it has left the input, where a minus sign becomes "neg".
+pub fn labels(tokens: [Token], frames: [Frame]) -> List<Text> {
+  var found = tokens.map(token => token.text)
+  for frame in frames {
+    if frame.move == some(:push_sign) { found[frame.next - 1] = Operator.negate.symbol }
+  }
+
+  found
+}

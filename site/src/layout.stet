@@ -1,0 +1,151 @@
+// Where everything is drawn. It's worked out once for a whole parse, so nothing shifts between
+// steps except the token that moves.
+import unicode
+import ./frames { Frame, Place }
+import ./tokens { Token }
+import ./tree { Node }
+
+pub const token_height = 34
+pub const level_height = 54
+pub const margin = 16
+
+const character_width = 10
+const longest_label = 14
+const line_height = 48
+const slot_height = 40
+const least_gap = 8
+const widest_gap = 64
+const least_depth = 4 * level_height
+
+pub data Point { x: Int = 0, y: Int = 0 }
+
+// A token's middle, in each of the places where it can be.
+pub data Route { input: Point, stack: Point = Point {}, tree: Point = Point {} }
+
+pub data Branch { parent: Size, key child: Size }
+
+// `end` is where the end of the input is marked, `top` is where the stack and the trees begin, and
+// `ground` is the line that both stand on.
+pub data Layout {
+  width: Int,
+  ground: Int = 0,
+  top: Int = 0,
+  stack_width: Int,
+  end: Point = Point {},
+  lines: List<Int> = [],
+  routes: List<Route> = [],
+  branches: List<Branch> = [],
+}
+
+// A bracket or a comma that's dropped fades away on the stack, where its partner is.
+pub fn Route.point(self, place: Place) -> Point {
+  match place {
+    :input => @input
+    :stack | :dropped => @stack
+    :tree => @tree
+  }
+}
+
+pub fn shortened(label: Str) -> Text {
+  if label.char_count() <= longest_label {
+    label
+  } else {
+    "{label.first_bytes(longest_label - 1)}…"
+  }
+}
+
+pub fn width_of(label: Str) -> Int {
+  max(token_height, unicode.display_width(shortened(label)) * character_width + 16)
+}
+
+// The layout is `room` wide, unless its trees need more.
+pub fn arrange(tokens: [Token], labels: [Text], frames: [Frame], room: Int) -> Layout {
+  trees = frames[frames.size - 1].trees
+  widths = labels.map(label => width_of(label))
+  stack_width = max(widths.max() else 0, 48) + 2 * margin
+  least_width = stack_width + row_width(trees, widths, least_gap) + margin
+
+  var layout = Layout { width: max(room, least_width), stack_width }
+  layout.place_input(tokens)
+  deepest_stack = frames.map(frame => frame.stack.size).max() else 0
+  depth = max(deepest_stack * slot_height + margin, levels(trees) * level_height)
+  layout.ground = layout.top + margin + max(depth, least_depth)
+  layout.place_stack(frames)
+
+  gap = min(least_gap + (layout.width - least_width) / (leaves(trees) + 1), widest_gap)
+  left = (stack_width + layout.width - row_width(trees, widths, gap)) / 2
+  layout.place_trees(trees, left, widths, gap)
+  layout
+}
+
+fn Layout.place_input(edit self, tokens: [Token]) {
+  var pen = Point { x: margin, y: 54 }
+  @lines.push(pen.y)
+  for token in tokens {
+    input = @write(edit pen, width_of(token.text))
+    @routes.push(Route { input })
+  }
+
+  @end = @write(edit pen, width_of("end"))
+  @top = pen.y + token_height
+}
+
+// Finds the next spot in the input, on a new line if this one is full.
+fn Layout.write(edit self, edit pen: Point, width: Int) -> Point {
+  if pen.x + width > @width - margin {
+    pen = Point { x: margin, y: pen.y + line_height }
+    @lines.push(pen.y)
+  }
+
+  middle = Point { x: pen.x + width / 2, y: pen.y }
+  pen.x += width + least_gap
+  middle
+}
+
+fn Layout.place_stack(edit self, frames: [Frame]) {
+  for step in 1..frames.size {
+    before = frames[step - 1]
+    after = frames[step]
+    if after.next == before.next { continue }
+    slots = max(before.stack.size, after.stack.size)
+    @routes[before.next].stack = Point { x: @stack_width / 2, y: @height_of(slots, slot_height) }
+  }
+}
+
+// Leaves stand on the ground in the order that they were typed, and each root is above its
+// children.
+fn Layout.place_trees(edit self, nodes: [Node], from: Int, widths: [Int], gap: Int) {
+  var left = from
+  for node in nodes {
+    below = row_width(node.children, widths, gap)
+    own = widths[node.at] + gap
+    width = max(own, below)
+    @place_trees(node.children, left + (width - below) / 2, widths, gap)
+    for child in node.children { @branches.push(Branch { parent: node.at, child: child.at }) }
+
+    middle = @middle_of(node.children) else (left + width / 2)
+    @routes[node.at].tree = Point {
+      x: middle.clamp(left + own / 2, left + width - own / 2),
+      y: @height_of(levels(node.children) + 1, level_height),
+    }
+
+    left += width
+  }
+}
+
+fn Layout.middle_of(self, nodes: [Node]) -> Int? {
+  (@routes[(try nodes.first()).at].tree.x + @routes[(try nodes.last()).at].tree.x) / 2
+}
+
+// Rows are counted upward, and the first is on the ground.
+fn Layout.height_of(self, row: Int, row_height: Int) -> Int {
+  @ground - slot_height / 2 - (row - 1) * row_height
+}
+
+fn row_width(nodes: [Node], widths: [Int], gap: Int) -> Int {
+  nodes.sum(node => max(widths[node.at] + gap, row_width(node.children, widths, gap)))
+}
+
+fn levels(nodes: [Node]) -> Int { nodes.map(node => 1 + levels(node.children)).max() else 0 }
+
+fn leaves(nodes: [Node]) -> Int { nodes.sum(node => max(1, leaves(node.children))) }
