@@ -74,7 +74,7 @@ fn holds(nodes: [Node], at: Size) -> Bool {
 pub fn labels(tokens: [Token], frames: [Frame]) -> List<Text> {
   var found = tokens.map(token => token.text)
   for frame in frames {
-    if frame.move == some(:push_sign) { found[frame.next - 1] = Operator.negate.symbol }
+    if frame.move is some(:push_sign) { found[frame.next - 1] = Operator.negate.symbol }
   }
 
   found

@@ -70,7 +70,7 @@ fn ending(yard: Yard) -> Text {
 
 fn complaint(problem: Problem, yard: Yard) -> Text {
   match problem {
-    :unreadable if yard.next_kind() == some(:bad_number) =>
+    :unreadable if yard.next_kind() is some(:bad_number) =>
       "A number needs at least one digit, and can have only one decimal point."
     :unreadable =>
       "This isn't a number, a name, a round bracket, a comma or an operator from the table."

@@ -174,7 +174,7 @@ fn Yard.meet_ending(edit self, take value: Tree) -> Move {
 }
 
 fn Yard.end_argument(edit self, take value: Tree) -> Move {
-  proved require identical(@value, some(value)) and @next_kind() == some(:comma)
+  proved require identical(@value, some(value)) and @next_kind() is some(:comma)
 
   if @stack.last() is not some(:call(_, _)) { return :stop(:stray_comma) }
   :call(at, arguments) = take_top(edit @stack) else never
@@ -185,7 +185,7 @@ fn Yard.end_argument(edit self, take value: Tree) -> Move {
 }
 
 fn Yard.close(edit self, take value: Tree) -> Move {
-  proved require identical(@value, some(value)) and @next_kind() == some(:close)
+  proved require identical(@value, some(value)) and @next_kind() is some(:close)
   proved require top_operator(@stack) is none
 
   top = @stack.pop() else return :stop(:unopened)
