@@ -17,7 +17,7 @@
   --function-ink: light-dark(#4d37a3, #cbbfff);
 }
 
-body { background: var(--paper); }
+html, body { background: var(--paper); }
 
 main {
   display: grid;

@@ -1,14 +1,37 @@
+import widgets/shortcuts { Command }
+import ./session
 import ./views/entry { Entry }
 import ./views/player { Controls, Narration }
 import ./views/stage { Stage }
 
+type Shortcut = back | next | play
+
+const commands: List<Command<Shortcut>> = [
+  Command { id: Shortcut.back, label: "Back", keys: "left" },
+  Command { id: Shortcut.next, label: "Next", keys: "right" },
+  Command { id: Shortcut.play, label: "Play", keys: "p" },
+]
+
+fn follow(shortcut: Shortcut) {
+  match shortcut {
+    :back => session.go_to(session.step - 1)
+    :next => session.go_to(session.step + 1)
+    :play => session.play_or_pause()
+  }
+}
+
 view Page() {
-  <main>
+  var listener = shortcuts.Listener()
+
+  <main on.keydown={if @listener.press(event, commands) is some(shortcut) { follow(shortcut) }}>
     <header>
       <hgroup>
         <h1>"From Expression to " <em>"Tree"</em></h1>
         <p>"Type some arithmetic, watch the shunting yard parse it, then change the rules."</p>
       </hgroup>
+      <small class="muted wide-only">
+        <kbd>"←"</kbd>" "<kbd>"→"</kbd>" to step, "<kbd>"P"</kbd>" to play"
+      </small>
     </header>
     <div class="lane">
       <Entry/>

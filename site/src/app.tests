@@ -1,4 +1,4 @@
-import test_tabs { css, open_tab }
+import test_tabs { css, open_tab, wait }
 
 with test_tabs
 
@@ -32,4 +32,46 @@ test "malformed input stops with the offending token marked" {
   tab.type("Expression", "f(1")
   for _ in 0..3 { tab.click("Next") }
   expect tab.texts(css(".offender")) == ["end", "f("]
+}
+
+test "Play runs to the end, and can be paused, sped up and replayed" {
+  tab = open_tab("/")
+  tab.type("Expression", "1 + 2")
+  tab.click("Play")
+  wait(2500ms)
+  tab.click("Pause")
+  wait(5s)
+  expect tab.is_visible("Step 2 of 5")
+
+  tab.click("Play")
+  tab.type("Speed", "Fast")
+  wait(1500ms)
+  expect tab.is_visible("Step 5 of 5")
+  tab.click("Replay")
+  expect tab.is_visible("Step 0 of 5") and tab.is_visible("Pause")
+}
+
+test "typing a shorter expression stops the playing" {
+  tab = open_tab("/")
+  tab.type("Step", "20")
+  tab.click("Play")
+  tab.type("Expression", "1")
+  wait(5s)
+  expect tab.is_visible("Step 0 of 2") and tab.is_visible("Play")
+}
+
+test "an arrow key makes one step, except while typing" {
+  tab = open_tab("/")
+  tab.type("Expression", "1 + 2")
+  tab.press_in("Expression", "right")
+  expect tab.is_visible("Step 0 of 5")
+  tab.press_in("Step", "right")
+  expect tab.is_visible("Step 1 of 5")
+  tab.click("Last step")
+  tab.press("right")
+  tab.press("left")
+  expect tab.is_visible("Step 4 of 5")
+  tab.click("First step")
+  tab.press("p")
+  expect tab.is_visible("Step 1 of 5") and tab.is_visible("Pause")
 }

@@ -3,13 +3,22 @@ import ./frames { Frame, record }
 import ./priorities { Preset }
 import ./tokens { scan }
 
-pub var text = "3 + 4 * -2 ^ 2 / max(1, 7 - 5)"
+pub table Speed | label: Str | pause: Duration {
+  slow          | "Slow"     | 4s
+  normal        | "Normal"   | 2s
+  fast          | "Fast"     | 600ms
+}
+
+pub var text = "1 + 2 * 3 ^ 2 - abs(-4) / (7 - 5)"
 pub var priorities = Preset.standard.priorities()
 pub var step = 0
+pub var is_playing = false
+pub var speed = Speed.normal
 
 pub live tokens = scan(@text)
 pub live frames = record(@tokens, @priorities)
 pub live last_step = @frames.size - 1
+pub live is_at_end = @step == @last_step
 pub live frame: Frame = @frames[@step]
 
 pub fn enter(expression: Str) {
@@ -17,4 +26,28 @@ pub fn enter(expression: Str) {
   go_to(0)
 }
 
-pub fn go_to(wanted: Int) { @step = wanted.clamp(0, @last_step) }
+pub fn go_to(wanted: Int) {
+  @is_playing = false
+  @step = wanted.clamp(0, @last_step)
+}
+
+// Play makes its first move at once, and starts over if the parse has ended.
+pub fn play_or_pause() {
+  if @is_playing { return go_to(@step) }
+  @step = if @is_at_end { 0 } else { @step + 1 }
+  @is_playing = not @is_at_end
+}
+
+pub fn set_speed(chosen: Speed) { @speed = chosen }
+
+task play {
+  run while @is_playing
+  restart on @speed
+
+  while not @is_at_end {
+    await sleep(@speed.pause)
+    @step += 1
+  }
+
+  @is_playing = false
+}

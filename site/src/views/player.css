@@ -6,7 +6,10 @@
   padding: 0.6rem 1rem;
   border-bottom: 1px solid var(--border);
 }
-.count { min-width: 7.5em; text-align: end; font-variant-numeric: tabular-nums; color: var(--muted-foreground); }
+.play { min-width: 6rem; }
+input { flex: 1 1 6rem; width: 6rem; }
+select { width: auto; }
+.count { min-width: 6.5em; text-align: center; font-variant-numeric: tabular-nums; color: var(--muted-foreground); }
 
 /* The height is reserved, so that the picture doesn't jump as the reasons change. */
 .narration {

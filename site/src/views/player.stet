@@ -5,13 +5,49 @@ import ./prose { Prose }
 
 pub view Controls() {
   <div class="controls">
+    <button class="primary play" on.click={session.play_or_pause()}>
+      if session.is_playing {
+        <Icon name={icons.pause}/>"Pause"
+      } else if session.is_at_end {
+        <Icon name={icons.rotate_ccw}/>"Replay"
+      } else {
+        <Icon name={icons.play}/>"Play"
+      }
+    </button>
+    <button
+      class="ghost icon wide-only"
+      aria-label="First step"
+      disabled={session.step == 0}
+      on.click={session.go_to(0)}
+    >
+      <Icon name={icons.chevron_first}/>
+    </button>
     <button disabled={session.step == 0} on.click={session.go_to(session.step - 1)}>
       <Icon name={icons.chevron_left}/>"Back"
     </button>
-    <button disabled={session.step == session.last_step} on.click={session.go_to(session.step + 1)}>
+    <button disabled={session.is_at_end} on.click={session.go_to(session.step + 1)}>
       "Next"<Icon name={icons.chevron_right}/>
     </button>
+    <button
+      class="ghost icon"
+      aria-label="Last step"
+      disabled={session.is_at_end}
+      on.click={session.go_to(session.last_step)}
+    >
+      <Icon name={icons.chevron_last}/>
+    </button>
+    <input
+      type="range"
+      aria-label="Step"
+      min="0"
+      max={session.last_step}
+      value={session.step}
+      on.input={session.go_to(value)}
+    />
     <span class="count">"Step {session.step} of {session.last_step}"</span>
+    <select aria-label="Speed" value={session.speed} on.change={session.set_speed(value)}>
+      for speed in session.Speed.all { <option value={speed.name}>{speed.label}</option> }
+    </select>
   </div>
 }
 

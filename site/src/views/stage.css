@@ -27,6 +27,7 @@ path { fill: none; }
 .value .halo { rx: 21px; }
 .value { --tint: var(--value-tint); --ink: var(--value-ink); }
 .operator { --tint: var(--operator-tint); --ink: var(--operator-ink); }
+.operator .symbol { font-size: 21px; }
 .function { --tint: var(--function-tint); --ink: var(--function-ink); }
 .punctuation { --tint: var(--secondary); --ink: var(--muted-foreground); }
 .terminus { --tint: transparent; --ink: var(--muted-foreground); }

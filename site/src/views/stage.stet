@@ -75,7 +75,7 @@ view Chip(label: Str) {
     height={token_height + 8}
   />
   <rect class="body" x={-width / 2} y={-token_height / 2} width={width} height={token_height}/>
-  <text>{shortened(label)}</text>
+  <text class.symbol={label.char_count() == 1}>{shortened(label)}</text>
 }
 
 view Scenery(plan: Layout) {
