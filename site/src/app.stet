@@ -1,6 +1,7 @@
 import widgets/shortcuts { Command }
 import ./session
 import ./views/entry { Entry }
+import ./views/forms { Outcome }
 import ./views/player { Controls, Narration }
 import ./views/stage { Stage }
 
@@ -39,6 +40,7 @@ view Page() {
         <Controls/>
         <Narration/>
         <Stage/>
+        <Outcome/>
       </section>
     </div>
   </main>

@@ -75,3 +75,23 @@ test "an arrow key makes one step, except while typing" {
   tab.press("p")
   expect tab.is_visible("Step 1 of 5") and tab.is_visible("Pause")
 }
+
+test "postfix grows with the trees, and the other forms come at the end" {
+  tab = open_tab("/")
+  tab.type("Step", "8")
+  expect tab.texts(css("#outcome dd")) == ["1 2 3 2 ^"]
+  tab.click("Last step")
+  expect tab.texts(css("#outcome dd")) == [
+    "((1 + (2 * (3 ^ 2))) - (abs((-4)) / (7 - 5)))",
+    "1 2 3 2 ^ * + 4 neg abs:1 7 5 - / -",
+    "17",
+  ]
+}
+
+test "a malformed expression gets no forms, and a way to its mistake" {
+  tab = open_tab("/")
+  tab.type("Expression", "1 + 2 $ 3")
+  tab.click("See why")
+  expect tab.is_visible("Step 4 of 4") and tab.texts(css("#outcome dd")) == ["1 2"]
+  expect tab.has_text(css(".narration"), "This isn't a number, a name")
+}

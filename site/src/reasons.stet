@@ -45,7 +45,8 @@ pub fn reason(move: Move, yard: Yard) -> Text {
     :close_call(_, 0) =>
       "The call is closed with nothing in it, so the function is a tree by itself."
     :close_call(_, _) => "The call is closed, so the function becomes the root over its arguments."
-    :finish => "The input is used up, the stack is empty, and one tree is left."
+    :finish =>
+      "The input is used up, the stack is empty, and one tree is left. It's written out below."
     :stop(problem) => complaint(problem, yard)
   }
 }

@@ -1,6 +1,7 @@
 // The page's state: an expression, a table, and the step that's being looked at.
 import ./frames { Frame, record }
 import ./priorities { Preset }
+import ./run { parse }
 import ./tokens { scan }
 
 pub table Speed | label: Str | pause: Duration {
@@ -16,6 +17,7 @@ pub var is_playing = false
 pub var speed = Speed.normal
 
 pub live tokens = scan(@text)
+pub live run = parse(@tokens, @priorities)
 pub live frames = record(@tokens, @priorities)
 pub live last_step = @frames.size - 1
 pub live is_at_end = @step == @last_step

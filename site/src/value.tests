@@ -1,0 +1,23 @@
+import ./priorities { Preset }
+import ./run { parse }
+import ./tokens { scan }
+
+fn value_of(text: Str) -> Text {
+  :parsed(tree) = parse(scan(text), Preset.standard.priorities()).outcome else return "malformed"
+  describe(tree, scan(text))
+}
+
+expect value_of("1 + 2 * 3 ^ 2 - abs(-4) / (7 - 5)") == "17"
+expect value_of("-7 % 3") == "2"
+expect value_of(".5 + 5. + 1e2") == "105.5"
+expect value_of("-0") == "0"
+expect value_of("2 / 3") == "≈ 0.666667"
+expect value_of("1 / 10000") == "0.0001"
+expect value_of("2 ^ 40") == "1099511627776"
+expect value_of("max(1, 9, 3) - min(4, 2) + sqrt(16) * pow(2, 3)") == "39"
+expect value_of("floor(2.5) * 10 + ceil(2.5)") == "23"
+expect value_of("sin(pi / 2) + 2 * cos(0) + tan(0) + 4 * ln(e) + 8 * exp(0)") == "15"
+expect value_of(each("1 / 0", "1 % 0")) == "None, since it divides by zero."
+expect value_of(each("sqrt(-1)", "9 ^ 9 ^ 9", "1e999")).ends_with("undefined or too large.")
+expect value_of("inf + 1") == "None, since inf is unknown."
+expect value_of("sqrt(1, 2)") == "None, since this page knows no sqrt with 2 arguments."

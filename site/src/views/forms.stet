@@ -1,0 +1,64 @@
+import ../session
+import ../tree { Tree }
+import ../value { describe }
+
+// What the parse has come to. The postfix form grows with the trees, and the rest wait for the end.
+pub view Outcome() {
+  <div id="outcome" class="outcome">
+    match session.run.outcome {
+      :parsed(tree) if session.is_at_end => <Forms tree={tree}/>
+      :parsed(_) => <SoFar/>
+      :stopped(_, _) => {
+        <SoFar/>
+        <p>
+          "This expression is malformed, and stops at step {session.last_step}. "
+          if not session.is_at_end {
+            <button class="link" on.click={session.go_to(session.last_step)}>"See why"</button>
+          }
+        </p>
+      }
+    }
+  </div>
+}
+
+pub view Forms(tree: Tree) {
+  <dl>
+    <dt>"Bracketed"</dt>
+    <dd><Bracketed text={tree.bracketed(session.tokens)}/></dd>
+    <dt>"Postfix"</dt>
+    <dd>{tree.postfix(session.tokens)}</dd>
+    <dt>"Value"</dt>
+    <dd>{describe(tree, session.tokens)}</dd>
+  </dl>
+}
+
+view SoFar() {
+  <dl>
+    <dt>"Postfix so far"</dt>
+    <dd>
+      if session.frame.postfix.is_empty() { "…" } else { {session.frame.postfix} }
+    </dd>
+  </dl>
+}
+
+// The two brackets of a pair have the same color.
+view Bracketed(text: Str) {
+  for index, (character, depth) in nesting(text) key index {
+    if character is '(' | ')' {
+      <b class="depth-{depth % 3}">"{character}"</b>
+    } else {
+      "{character}"
+    }
+  }
+}
+
+fn nesting(text: Str) -> List<(Char, Int)> {
+  var found = List<(Char, Int)>(), depth = 0
+  for character in text.chars {
+    if character == ')' { depth -= 1 }
+    found.push((character, depth))
+    if character == '(' { depth += 1 }
+  }
+
+  found
+}
