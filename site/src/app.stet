@@ -1,7 +1,10 @@
 import widgets/shortcuts { Command }
+import widgets/tooltips { Tooltips }
 import ./session
+import ./views/comparison { Comparison }
 import ./views/entry { Entry }
 import ./views/forms { Outcome }
+import ./views/ladder { Ladder }
 import ./views/player { Controls, Narration }
 import ./views/stage { Stage }
 
@@ -43,5 +46,10 @@ view Page() {
         <Outcome/>
       </section>
     </div>
+    <aside class="lane">
+      <Ladder/>
+      <Comparison/>
+    </aside>
+    <Tooltips/>
   </main>
 }

@@ -66,6 +66,18 @@ pub fn Frame.place_of(self, at: Size) -> Place {
   if holds(@trees, at) { :tree } else { :dropped }
 }
 
+// The waiting operator and the incoming one, if the table decided this move.
+pub fn Frame.contest(self) -> (Operator, Operator)? {
+  match @move {
+    some(:push(incoming, some(waiting)) | :pop(_, waiting, some(incoming))) => (waiting, incoming)
+    else => none
+  }
+}
+
+pub fn Frame.weighs(self, operator: Operator) -> Bool {
+  @contest() is some((waiting, incoming)) and (operator == waiting or operator == incoming)
+}
+
 fn holds(nodes: [Node], at: Size) -> Bool {
   nodes.any(node => node.at == at or holds(node.children, at))
 }

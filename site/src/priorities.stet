@@ -65,6 +65,10 @@ pub fn Priorities.with_grouping(self, level: Level, grouping: Grouping) -> Prior
   changed
 }
 
+pub fn Priorities.regrouped(self, level: Level) -> Priorities {
+  @with_grouping(level, if @grouping(level) == :left { :right } else { :left })
+}
+
 // Two operators want the value that stands between them. Does the one on its left get it?
 pub fn Priorities.goes_first(self, left: Operator, right: Operator) -> Bool {
   claim if @level(left) > @level(right) { result }

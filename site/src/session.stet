@@ -1,7 +1,7 @@
 // The page's state: an expression, a table, and the step that's being looked at.
 import ./frames { Frame, record }
-import ./priorities { Preset }
-import ./run { parse }
+import ./priorities { Preset, Priorities }
+import ./run { first_difference, parse }
 import ./tokens { scan }
 
 pub table Speed | label: Str | pause: Duration {
@@ -12,6 +12,7 @@ pub table Speed | label: Str | pause: Duration {
 
 pub var text = "1 + 2 * 3 ^ 2 - abs(-4) / (7 - 5)"
 pub var priorities = Preset.standard.priorities()
+pub var earlier_priorities: Priorities? = none
 pub var step = 0
 pub var is_playing = false
 pub var speed = Speed.normal
@@ -23,9 +24,24 @@ pub live last_step = @frames.size - 1
 pub live is_at_end = @step == @last_step
 pub live frame: Frame = @frames[@step]
 
+// Step 0 is the start, so a move's step is one more than its position.
+pub live differing_step: Int? = if @earlier_priorities is some(earlier) {
+  first_difference(parse(@tokens, earlier).moves, @run.moves).map(at => at + 1)
+} else {
+  none
+}
+
 pub fn enter(expression: Str) {
   @text = expression
+  @earlier_priorities = none
   go_to(0)
+}
+
+pub fn change_table(changed: Priorities) {
+  if changed == @priorities { return }
+  @earlier_priorities = @priorities
+  @priorities = changed
+  go_to(@differing_step else @step)
 }
 
 pub fn go_to(wanted: Int) {

@@ -54,7 +54,12 @@ pub view Controls() {
 pub view Narration() {
   <div class="narration" class.stopped={session.frame.move is some(:stop(_))}>
     <div role="status">
-      <h2><Prose text={session.frame.action}/></h2>
+      <div class="row">
+        <h2><Prose text={session.frame.action}/></h2>
+        if session.differing_step == session.step {
+          <span class="badge primary">"First step that differs"</span>
+        }
+      </div>
       <p><Prose text={session.frame.reason}/></p>
     </div>
   </div>

@@ -1,0 +1,29 @@
+.rungs { display: grid; gap: 3px; }
+.rung {
+  display: grid;
+  grid-template-columns: 1.5rem minmax(0, 1fr) 4.6rem;
+  align-items: center;
+  padding-inline: 0.25rem;
+  border: 1px solid transparent;
+  border-radius: 10px;
+  background: var(--muted);
+}
+.vacant { border: 1px dashed var(--border); background: none; }
+.level { text-align: center; color: var(--muted-foreground); }
+
+.operators { display: flex; flex-wrap: wrap; gap: 5px; min-height: 40px; margin: 0; padding: 4px; }
+.operators :global(li) {
+  gap: 0;
+  width: auto;
+  height: 32px;
+  min-height: 0;
+  padding: 0 0.75rem 0 0;
+  border: 1.5px solid var(--operator-ink);
+  border-radius: 8px;
+  background: var(--operator-tint);
+  color: var(--operator-ink);
+}
+.operators :global(li:has(.weighed)) { box-shadow: 0 0 0 2px var(--foreground); }
+b { font: 600 1.15rem var(--code-font); }
+
+.presets { display: grid; grid-template-columns: 1fr 1fr; gap: 0.35rem; }

@@ -1,0 +1,56 @@
+import test_tabs { css, open_tab, wait }
+
+with test_tabs
+
+test "regrouping a level jumps to the first step that differs, and can be switched back" {
+  tab = open_tab("/")
+  tab.type("Expression", "1 + 2 ^ 3 ^ 2")
+  tab.click("Last step")
+  tab.click("Level 6 groups right")
+  expect tab.is_visible("Step 6 of 11") and tab.is_visible("First step that differs")
+  expect tab.texts(css("#comparison p")) == ["Before: Push ^", "Now: Pop ^ and join two trees"]
+  expect tab.texts(css("#comparison dd"))
+    == ["(1 + (2 ^ (3 ^ 2)))", "1 2 3 2 ^ ^ +", "513", "(1 + ((2 ^ 3) ^ 2))", "1 2 3 ^ 2 ^ +", "65"]
+
+  tab.click("Next")
+  expect not tab.is_visible("First step that differs")
+  tab.click("Switch back")
+  expect tab.is_visible("Step 6 of 11") and tab.is_visible("Level 6 groups right")
+}
+
+test "an operator can be dragged to another level" {
+  tab = open_tab("/")
+  tab.type("Expression", "1 + 2 * 3")
+  tab.drag(css(".rung b", text: "+"), css("[aria-label='Level 7']"))
+  expect tab.is_visible("Step 4 of 8") and tab.texts(css(".weighed")) == ["+", "*"]
+  expect tab.has_text(css(".narration p"), "+ on level 7 binds tighter than * on level 4.")
+}
+
+test "an operator can be moved by the keys, which don't step meanwhile" {
+  tab = open_tab("/")
+  tab.type("Expression", "-2 ^ 2")
+  tab.press_in(css("[aria-label='Level 6'] button"), "space")
+  tab.press("right")
+  expect tab.is_visible("Step 0 of 7")
+  tab.press("escape")
+  expect tab.count(css("#comparison")) == 0
+
+  tab.press_in(css("[aria-label='Level 6'] button"), "space")
+  tab.press("down")
+  tab.press("space")
+  expect tab.texts(css("[aria-label='Level 5'] b")) == ["^", "neg"]
+  expect tab.is_visible("Step 3 of 7")
+}
+
+test "a change that makes no difference says so, and pauses where it was" {
+  tab = open_tab("/")
+  tab.type("Expression", "(1 + 2) * 3")
+  tab.click("Maths")
+  expect tab.count(css("#comparison")) == 0
+  tab.click("Play")
+  tab.click("Right to left")
+  wait(3s)
+  expect tab.is_visible("No difference") and tab.is_visible("Step 1 of 10")
+  tab.type("Expression", "1")
+  expect tab.count(css("#comparison")) == 0
+}
