@@ -41,7 +41,7 @@ pub fn Priorities.level(self, operator: Operator) -> Level { @levels[Int(operato
 
 pub fn Priorities.grouping(self, level: Level) -> Grouping { @groupings[level - 1] }
 
-pub fn Priorities.with_level(self, operator: Operator, level: Level) -> Priorities {
+fn Priorities.with_level(self, operator: Operator, level: Level) -> Priorities {
   claim every other: Operator {
     result.level(other) == if other == operator { level } else { @level(other) }
   }
@@ -53,7 +53,7 @@ pub fn Priorities.with_level(self, operator: Operator, level: Level) -> Prioriti
   changed
 }
 
-pub fn Priorities.with_grouping(self, level: Level, grouping: Grouping) -> Priorities {
+fn Priorities.with_grouping(self, level: Level, grouping: Grouping) -> Priorities {
   claim every other: Level {
     result.grouping(other) == if other == level { grouping } else { @grouping(other) }
   }
@@ -63,6 +63,12 @@ pub fn Priorities.with_grouping(self, level: Level, grouping: Grouping) -> Prior
   var changed = self
   changed.groupings[level - 1] = grouping
   changed
+}
+
+// An operator that's moved to an empty level goes on grouping as it did.
+pub fn Priorities.moved(self, operator: Operator, level: Level) -> Priorities {
+  grouping = @grouping(if @levels.has(level) { level } else { @level(operator) })
+  @with_level(operator, level).with_grouping(level, grouping)
 }
 
 pub fn Priorities.regrouped(self, level: Level) -> Priorities {

@@ -27,3 +27,4 @@
 b { font: 600 1.15rem var(--code-font); }
 
 .presets { display: grid; grid-template-columns: 1fr 1fr; gap: 0.35rem; }
+.presets [aria-pressed="true"] { background: var(--selected); color: var(--primary-text); box-shadow: inset 0 0 0 1px currentColor; }

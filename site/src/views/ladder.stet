@@ -10,7 +10,6 @@ pub view Ladder() {
     <p class="muted">
       "Higher levels bind tighter. Drag an operator, or change which way its level groups."
     </p>
-    <Rungs/>
     <div class="presets" role="group" aria-label="Ready-made tables">
       for preset in Preset.all {
         <button
@@ -23,6 +22,7 @@ pub view Ladder() {
         </button>
       }
     </div>
+    <Rungs/>
   </section>
 }
 
@@ -36,7 +36,7 @@ view Rungs() {
     operator => operator,
     operator => operator.title,
     flow: :across,
-    on.move: session.change_table(session.priorities.with_level(value.id, level_of(value.to.list))),
+    on.move: session.change_table(session.priorities.moved(value.id, level_of(value.to.list))),
   )
 
   <div class="rungs">

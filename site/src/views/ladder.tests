@@ -54,3 +54,13 @@ test "a change that makes no difference says so, and pauses where it was" {
   tab.type("Expression", "1")
   expect tab.count(css("#comparison")) == 0
 }
+
+test "an operator keeps its grouping on an empty level, and takes that of a level in use" {
+  tab = open_tab("/")
+  tab.drag(css(".rung b", text: "^"), css("[aria-label='Level 7']"))
+  expect tab.is_visible("Level 7 groups right") and tab.is_visible("No difference")
+  wait(1s)
+  tab.drag(css(".rung b", text: "^"), css("[aria-label='Level 2']"))
+  expect tab.texts(css("[aria-label='Level 2'] b")) == ["+", "-", "^"]
+  expect tab.is_visible("Level 2 groups left")
+}
