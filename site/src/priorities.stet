@@ -86,3 +86,11 @@ pub fn Priorities.goes_first(self, left: Operator, right: Operator) -> Bool {
     :right => @level(left) > @level(right)
   }
 }
+
+// A table like this one, in which the other of the two operators would win.
+pub fn Priorities.overturned(self, left: Operator, right: Operator) -> Priorities {
+  claim result.goes_first(left, right) != @goes_first(left, right)
+
+  if @level(left) == @level(right) { return @regrouped(@level(left)) }
+  @with_level(left, @level(right)).with_level(right, @level(left))
+}

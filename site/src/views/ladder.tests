@@ -64,3 +64,18 @@ test "an operator keeps its grouping on an empty level, and takes that of a leve
   expect tab.texts(css("[aria-label='Level 2'] b")) == ["+", "-", "^"]
   expect tab.is_visible("Level 2 groups left")
 }
+
+test "a step that the table decided offers the opposite rule" {
+  tab = open_tab("/")
+  tab.type("Expression", "8 - 3 - 2 * 2")
+  tab.type("Step", "4")
+  tab.click("What if they grouped right?")
+  expect tab.is_visible("Level 2 groups right") and tab.texts(css(".narration h2")) == ["Push -"]
+  tab.click("Next")
+  expect tab.count(css(".what-if")) == 0
+  tab.click("Next")
+  tab.click("What if they swapped levels?")
+  expect tab.is_visible("Step 4 of 11")
+  tab.click("Last step")
+  expect tab.texts(css("#outcome dd")) == ["(((8 - 3) - 2) * 2)", "8 3 - 2 - 2 *", "6"]
+}

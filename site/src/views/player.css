@@ -24,6 +24,7 @@ select { width: auto; }
   overflow-wrap: anywhere;
 }
 .narration p { margin: 0.15rem 0 0; }
+.what-if { flex: none; background: var(--operator-tint); color: var(--operator-ink); }
 .stopped { background: var(--destructive-soft); }
 .stopped h2 { color: var(--destructive); }
 

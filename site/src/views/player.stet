@@ -1,5 +1,6 @@
 // The controls that move through the steps, and the reason for the one that's showing.
 import icons { Icon }
+import ../priorities { Operator }
 import ../session
 import ./prose { Prose }
 
@@ -62,5 +63,23 @@ pub view Narration() {
       </div>
       <p><Prose text={session.frame.reason}/></p>
     </div>
+    if session.frame.contest() is some((waiting, incoming)) {
+      <WhatIf waiting={waiting} incoming={incoming}/>
+    }
   </div>
+}
+
+// Offers the change to the table that would settle this step's contest the other way.
+view WhatIf(waiting: Operator, incoming: Operator) {
+  changed = session.priorities.overturned(waiting, incoming)
+  level = changed.level(waiting)
+
+  <button class="what-if" on.click={session.change_table(changed)}>
+    <Icon name={icons.split}/>
+    if level == changed.level(incoming) {
+      "What if they grouped {changed.grouping(level).name}?"
+    } else {
+      "What if they swapped levels?"
+    }
+  </button>
 }
