@@ -38,6 +38,7 @@ code { font-family: var(--code-font); font-variant-ligatures: none; }
 
 .lane { display: grid; grid-template-columns: minmax(0, 1fr); gap: 0.75rem; }
 .panel { border: 1px solid var(--border); border-radius: 12px; background: var(--card); overflow: clip; }
+details.panel { padding: 0.5rem 1rem; }
 .padded { display: grid; grid-template-columns: minmax(0, 1fr); gap: 0.6rem; padding: 1rem; }
 .padded p { margin: 0; }
 

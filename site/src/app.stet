@@ -5,6 +5,7 @@ import ./views/comparison { Comparison }
 import ./views/entry { Entry }
 import ./views/forms { Outcome }
 import ./views/ladder { Ladder }
+import ./views/log { StepLog }
 import ./views/player { Controls, Narration }
 import ./views/stage { Stage }
 
@@ -39,12 +40,16 @@ view Page() {
     </header>
     <div class="lane">
       <Entry/>
-      <section class="panel" aria-label="The parse">
+      <section id="parse" class="panel" aria-label="The parse">
         <Controls/>
         <Narration/>
         <Stage/>
         <Outcome/>
       </section>
+      <details class="panel">
+        <summary>"All the steps"</summary>
+        <StepLog/>
+      </details>
     </div>
     <aside class="lane">
       <Ladder/>

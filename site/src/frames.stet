@@ -66,6 +66,8 @@ pub fn Frame.place_of(self, at: Size) -> Place {
   if holds(@trees, at) { :tree } else { :dropped }
 }
 
+pub fn Frame.stack_text(self, names: [Text]) -> Text { @stack.map(at => names[at]).join(" ") }
+
 // The waiting operator and the incoming one, if the table decided this move.
 pub fn Frame.contest(self) -> (Operator, Operator)? {
   match @move {
@@ -83,7 +85,7 @@ fn holds(nodes: [Node], at: Size) -> Bool {
 }
 
 // What each token is called once it has left the input, where a minus sign becomes "neg".
-pub fn labels(tokens: [Token], frames: [Frame]) -> List<Text> {
+pub fn token_labels(tokens: [Token], frames: [Frame]) -> List<Text> {
   var found = tokens.map(token => token.text)
   for frame in frames {
     if frame.move is some(:push_sign) { found[frame.next - 1] = Operator.negate.symbol }

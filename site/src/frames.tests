@@ -8,5 +8,5 @@ test "a frame says where each token is, and which two were compared" {
   places = List.filled_by(tokens.size, at => frame.place_of(at))
   expect places == [:dropped, :tree, :dropped, :stack, :tree, :tree, :input, :input]
   expect frame.subject == 4 and frame.rival == 6 and frame.postfix == "1 2 neg"
-  expect labels(tokens, frames).join(" ") == "( 1 ) * neg 2 - 3"
+  expect token_labels(tokens, frames).join(" ") == "( 1 ) * neg 2 - 3"
 }

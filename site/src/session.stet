@@ -1,5 +1,5 @@
 // The page's state: an expression, a table, and the step that's being looked at.
-import ./frames { Frame, record }
+import ./frames { Frame, record, token_labels }
 import ./priorities { Preset, Priorities }
 import ./run { first_difference, parse }
 import ./tokens { scan }
@@ -20,6 +20,7 @@ pub var speed = Speed.normal
 pub live tokens = scan(@text)
 pub live run = parse(@tokens, @priorities)
 pub live frames = record(@tokens, @priorities)
+pub live labels = token_labels(@tokens, @frames)
 pub live last_step = @frames.size - 1
 pub live is_at_end = @step == @last_step
 pub live frame: Frame = @frames[@step]

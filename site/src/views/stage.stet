@@ -2,7 +2,7 @@
 // carries it from the input to the stack and on to its tree.
 import page
 import extra/zoomable { Zoomable }
-import ../frames { Frame, labels }
+import ../frames { Frame }
 import ../layout { Layout, Point, arrange, level_height, margin, shortened, token_height, width_of }
 import ../session
 import ../tokens { Kind }
@@ -17,8 +17,7 @@ table color_of(kind: Kind) -> Literal {
 
 pub view Stage() {
   var room = 800
-  live names = labels(session.tokens, session.frames)
-  live plan = arrange(session.tokens, @names, session.frames, @room)
+  live plan = arrange(session.tokens, session.labels, session.frames, @room)
 
   task measure {
     await page.watch_rect("#stage", rect => {
@@ -29,16 +28,16 @@ pub view Stage() {
   <div id="stage" key={session.text}>
     if @plan.width > @room {
       <Zoomable label="The yard">
-        <Picture plan={@plan} names={@names} frame={session.frame}/>
+        <Picture plan={@plan} frame={session.frame}/>
       </Zoomable>
     } else {
-      <Picture plan={@plan} names={@names} frame={session.frame}/>
+      <Picture plan={@plan} frame={session.frame}/>
     }
   </div>
 }
 
-view Picture(plan: Layout, names: [Text], frame: Frame) {
-  stack = frame.stack.map(at => names[at]).join(" ")
+view Picture(plan: Layout, frame: Frame) {
+  stack = frame.stack_text(session.labels)
 
   <svg
     viewBox="0 0 {plan.width} {plan.ground + 40}"
@@ -58,7 +57,7 @@ view Picture(plan: Layout, names: [Text], frame: Frame) {
         class.offender={frame.move is some(:stop(_)) and (frame.subject == at or frame.rival == at)}
         style.transform="translate({point.x}px, {point.y}px)"
       >
-        <Chip label={if place == :input { token.text } else { names[at] }}/>
+        <Chip label={if place == :input { token.text } else { session.labels[at] }}/>
       </g>
     }
   </svg>
