@@ -40,21 +40,35 @@ view Page() {
     </header>
     <div class="lane">
       <Entry/>
-      <section id="parse" class="panel" aria-label="The parse">
-        <Controls/>
-        <Narration/>
-        <Stage/>
-        <Outcome/>
-      </section>
-      <details class="panel">
-        <summary>"All the steps"</summary>
-        <StepLog/>
-      </details>
+      if session.is_too_long {
+        <p class="panel empty" role="status">
+          "That's too long to draw. Keep it to {session.longest_expression} characters."
+        </p>
+      } else if session.tokens.is_empty() {
+        <p class="panel empty">
+          "Type an expression with numbers, names, + - * / % ^, brackets and calls such as max(1, 2)."
+        </p>
+      } else {
+        <Parse/>
+      }
     </div>
     <aside class="lane">
       <Ladder/>
-      <Comparison/>
+      if not session.tokens.is_empty() { <Comparison/> }
     </aside>
     <Tooltips/>
   </main>
+}
+
+view Parse() {
+  <section id="parse" class="panel" aria-label="The parse">
+    <Controls/>
+    <Narration/>
+    <Stage/>
+    <Outcome/>
+  </section>
+  <details class="panel">
+    <summary>"All the steps"</summary>
+    <StepLog/>
+  </details>
 }

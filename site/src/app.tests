@@ -95,3 +95,26 @@ test "a malformed expression gets no forms, and a way to its mistake" {
   expect tab.is_visible("Step 4 of 4") and tab.texts(css("#outcome dd")) == ["1 2"]
   expect tab.has_text(css(".narration"), "This isn't a number, a name")
 }
+
+test "an empty field and an overlong one each get a sentence, and an example recovers" {
+  tab = open_tab("/")
+  tab.type("Expression", " ")
+  expect tab.has_text(css(".empty"), "Type an expression") and tab.count(css("#stage")) == 0
+  tab.type("Expression", "1".repeat(301))
+  expect tab.has_text(css(".empty"), "Keep it to 300 characters.")
+  tab.click("Quadratic formula")
+  tab.click("Last step")
+  expect tab.texts(css("#outcome dd")) == [
+    "(((-b) + sqrt(((b ^ 2) - ((4 * a) * c)))) / (2 * a))",
+    "b neg b 2 ^ 4 a * c * - sqrt:1 + 2 a * /",
+    "None, since b is unknown.",
+  ]
+}
+
+test "the widest and the deepest expressions that fit are drawn whole" {
+  set_time_limit(120s)
+  tab = open_tab("/")
+  tab.type("Expression", each("-1" + "+1".repeat(149), "-".repeat(299) + "1"))
+  tab.click("Last step")
+  expect tab.count(css(".in-tree")) == 300 and tab.count(css(".branch")) == 299
+}

@@ -4,20 +4,25 @@ import ./priorities { Preset, Priorities }
 import ./run { first_difference, parse }
 import ./tokens { scan }
 
+// Every step is kept and every token is drawn, so a much longer expression would be slow.
+pub const longest_expression = 300
+pub const first_expression = "1 + 2 * 3 ^ 2 - abs(-4) / (7 - 5)"
+
 pub table Speed | label: Str | pause: Duration {
   slow          | "Slow"     | 4s
   normal        | "Normal"   | 2s
   fast          | "Fast"     | 600ms
 }
 
-pub var text = "1 + 2 * 3 ^ 2 - abs(-4) / (7 - 5)"
+pub var text: Text = first_expression
 pub var priorities = Preset.standard.priorities()
 pub var earlier_priorities: Priorities? = none
 pub var step = 0
 pub var is_playing = false
 pub var speed = Speed.normal
 
-pub live tokens = scan(@text)
+pub live is_too_long = @text.char_count() > longest_expression
+pub live tokens = scan(if @is_too_long { "" } else { @text })
 pub live run = parse(@tokens, @priorities)
 pub live frames = record(@tokens, @priorities)
 pub live labels = token_labels(@tokens, @frames)
