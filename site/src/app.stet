@@ -1,4 +1,7 @@
+import browser
+import icons { Icon }
 import widgets/shortcuts { Command }
+import widgets/toasts
 import widgets/tooltips { Tooltips }
 import ./session
 import ./views/comparison { Comparison }
@@ -25,19 +28,22 @@ fn follow(shortcut: Shortcut) {
   }
 }
 
+action copy_link() {
+  skip if running
+
+  session.update_address()
+  if await Clipboard.write(window.location.href) {
+    toasts.show("Copied a link to this expression and table.", kind: :success)
+  } else {
+    toasts.show("This browser wouldn't copy it. The link is in the address bar.", kind: :error)
+  }
+}
+
 view Page() {
   var listener = shortcuts.Listener()
 
   <main on.keydown={if @listener.press(event, commands) is some(shortcut) { follow(shortcut) }}>
-    <header>
-      <hgroup>
-        <h1>"From Expression to " <em>"Tree"</em></h1>
-        <p>"Type some arithmetic, watch the shunting yard parse it, then change the rules."</p>
-      </hgroup>
-      <small class="muted wide-only">
-        <kbd>"←"</kbd>" "<kbd>"→"</kbd>" to step, "<kbd>"P"</kbd>" to play"
-      </small>
-    </header>
+    <Masthead/>
     <div class="lane">
       <Entry/>
       if session.is_too_long {
@@ -57,7 +63,23 @@ view Page() {
       if not session.tokens.is_empty() { <Comparison/> }
     </aside>
     <Tooltips/>
+    <toasts.ToastList/>
   </main>
+}
+
+view Masthead() {
+  <header>
+    <hgroup>
+      <h1>"From Expression to " <em>"Tree"</em></h1>
+      <p>"Type some arithmetic, watch the shunting yard parse it, then change the rules."</p>
+    </hgroup>
+    <small class="muted wide-only">
+      <kbd>"←"</kbd>" "<kbd>"→"</kbd>" to step, "<kbd>"P"</kbd>" to play"
+    </small>
+    <button class="ghost" disabled={session.is_too_long} on.click={copy_link()}>
+      <Icon name={icons.link}/>"Copy link"
+    </button>
+  </header>
 }
 
 view Parse() {

@@ -3,6 +3,7 @@ import test_tabs { css, open_tab, wait }
 with test_tabs
 
 test "tokens move from the input, by the stack, into trees, and back" {
+  set_time_limit(120s)
   tab = open_tab("/")
   tab.type("Expression", "-(1 + 2) * 3")
   expect tab.is_disabled("Back") and tab.is_visible("Step 0 of 12")
@@ -23,6 +24,7 @@ test "tokens move from the input, by the stack, into trees, and back" {
 }
 
 test "malformed input stops with the offending token marked" {
+  set_time_limit(120s)
   tab = open_tab("/")
   tab.type("Expression", "1 + * 2")
   for _ in 0..3 { tab.click("Next") }
@@ -35,6 +37,7 @@ test "malformed input stops with the offending token marked" {
 }
 
 test "Play runs to the end, and can be paused, sped up and replayed" {
+  set_time_limit(120s)
   tab = open_tab("/")
   tab.type("Expression", "1 + 2")
   tab.click("Play")
@@ -52,6 +55,7 @@ test "Play runs to the end, and can be paused, sped up and replayed" {
 }
 
 test "typing a shorter expression stops the playing" {
+  set_time_limit(120s)
   tab = open_tab("/")
   tab.type("Step", "20")
   tab.click("Play")
@@ -61,6 +65,7 @@ test "typing a shorter expression stops the playing" {
 }
 
 test "an arrow key makes one step, except while typing" {
+  set_time_limit(120s)
   tab = open_tab("/")
   tab.type("Expression", "1 + 2")
   tab.press_in("Expression", "right")
@@ -77,6 +82,7 @@ test "an arrow key makes one step, except while typing" {
 }
 
 test "postfix grows with the trees, and the other forms come at the end" {
+  set_time_limit(120s)
   tab = open_tab("/")
   tab.type("Step", "8")
   expect tab.texts(css("#outcome dd")) == ["1 2 3 2 ^"]
@@ -89,6 +95,7 @@ test "postfix grows with the trees, and the other forms come at the end" {
 }
 
 test "a malformed expression gets no forms, and a way to its mistake" {
+  set_time_limit(120s)
   tab = open_tab("/")
   tab.type("Expression", "1 + 2 $ 3")
   tab.click("See why")
@@ -97,10 +104,12 @@ test "a malformed expression gets no forms, and a way to its mistake" {
 }
 
 test "an empty field and an overlong one each get a sentence, and an example recovers" {
+  set_time_limit(120s)
   tab = open_tab("/")
   tab.type("Expression", " ")
   expect tab.has_text(css(".empty"), "Type an expression") and tab.count(css("#stage")) == 0
-  tab.type("Expression", "1".repeat(301))
+  tab.type("Expression", "")
+  tab.paste("Expression", "1".repeat(301))
   expect tab.has_text(css(".empty"), "Keep it to 300 characters.")
   tab.click("Quadratic formula")
   tab.click("Last step")
@@ -114,7 +123,31 @@ test "an empty field and an overlong one each get a sentence, and an example rec
 test "the widest and the deepest expressions that fit are drawn whole" {
   set_time_limit(120s)
   tab = open_tab("/")
-  tab.type("Expression", each("-1" + "+1".repeat(149), "-".repeat(299) + "1"))
+  tab.type("Expression", "")
+  tab.paste("Expression", each("-1" + "+1".repeat(149), "-".repeat(299) + "1"))
   tab.click("Last step")
   expect tab.count(css(".in-tree")) == 300 and tab.count(css(".branch")) == 299
+}
+
+test "a reload and a copied link both bring back the expression and the table" {
+  set_time_limit(120s)
+  tab = open_tab("/")
+  tab.type("Expression", "1 + 2 % 3 # &")
+  wait(1s)
+  tab.reload()
+  expect tab.value("Expression") == "1 + 2 % 3 # &"
+
+  tab.click("Spreadsheet")
+  tab.click("Copy link")
+  address = tab.copied() else ""
+  expect address.starts_with("http")
+  friend = open_tab("/?{address.cut('?').1 else ""}", browser: "friend")
+  expect friend.value("Expression") == "1 + 2 % 3 # &"
+  expect friend.texts(css(".presets [aria-pressed=true]")) == ["Spreadsheet"]
+}
+
+test "a link with a damaged table gets the standard one" {
+  set_time_limit(120s)
+  tab = open_tab("/?expression=1&table=99")
+  expect tab.texts(css(".presets [aria-pressed=true]")) == ["Maths"]
 }

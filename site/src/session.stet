@@ -1,5 +1,7 @@
 // The page's state: an expression, a table, and the step that's being looked at.
+import router
 import ./frames { Frame, record, token_labels }
+import ./link
 import ./priorities { Preset, Priorities }
 import ./run { first_difference, parse }
 import ./tokens { scan }
@@ -14,8 +16,11 @@ pub table Speed | label: Str | pause: Duration {
   fast          | "Fast"     | 600ms
 }
 
-pub var text: Text = first_expression
-pub var priorities = Preset.standard.priorities()
+pub var text: Text = router.query("expression") else first_expression
+
+pub var priorities =
+  link.read_table(router.query("table") else "") else Preset.standard.priorities()
+
 pub var earlier_priorities: Priorities? = none
 pub var step = 0
 pub var is_playing = false
@@ -74,4 +79,18 @@ task play {
   }
 
   @is_playing = false
+}
+
+pub fn update_address() {
+  if not @is_too_long {
+    router.replace("?expression={@text}&table={link.write_table(@priorities)}")
+  }
+}
+
+// Browsers limit how often an address may change, so this waits for a pause in the typing.
+task keep_address {
+  restart on @text, @priorities
+
+  await sleep(400ms)
+  update_address()
 }

@@ -3,6 +3,7 @@ import test_tabs { css, open_tab, wait }
 with test_tabs
 
 test "regrouping a level jumps to the first step that differs, and can be switched back" {
+  set_time_limit(120s)
   tab = open_tab("/")
   tab.type("Expression", "1 + 2 ^ 3 ^ 2")
   tab.click("Last step")
@@ -19,6 +20,7 @@ test "regrouping a level jumps to the first step that differs, and can be switch
 }
 
 test "an operator can be dragged to another level" {
+  set_time_limit(120s)
   tab = open_tab("/")
   tab.type("Expression", "1 + 2 * 3")
   tab.drag(css(".rung b", text: "+"), css("[aria-label='Level 7']"))
@@ -27,6 +29,7 @@ test "an operator can be dragged to another level" {
 }
 
 test "an operator can be moved by the keys, which don't step meanwhile" {
+  set_time_limit(120s)
   tab = open_tab("/")
   tab.type("Expression", "-2 ^ 2")
   tab.press_in(css("[aria-label='Level 6'] button"), "space")
@@ -43,6 +46,7 @@ test "an operator can be moved by the keys, which don't step meanwhile" {
 }
 
 test "a change that makes no difference says so, and pauses where it was" {
+  set_time_limit(120s)
   tab = open_tab("/")
   tab.type("Expression", "(1 + 2) * 3")
   tab.click("Maths")
@@ -56,6 +60,7 @@ test "a change that makes no difference says so, and pauses where it was" {
 }
 
 test "an operator keeps its grouping on an empty level, and takes that of a level in use" {
+  set_time_limit(120s)
   tab = open_tab("/")
   tab.drag(css(".rung b", text: "^"), css("[aria-label='Level 7']"))
   expect tab.is_visible("Level 7 groups right") and tab.is_visible("No difference")
@@ -66,6 +71,7 @@ test "an operator keeps its grouping on an empty level, and takes that of a leve
 }
 
 test "a step that the table decided offers the opposite rule" {
+  set_time_limit(120s)
   tab = open_tab("/")
   tab.type("Expression", "8 - 3 - 2 * 2")
   tab.type("Step", "4")

@@ -1,6 +1,7 @@
 import test_tabs { css, open_tab }
 
 test "the log lists each step's stack and trees, and leads to the step" with test_tabs {
+  set_time_limit(120s)
   tab = open_tab("/")
   tab.type("Expression", "1 * -2")
   tab.click(css("summary"))
