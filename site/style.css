@@ -29,7 +29,7 @@ main {
   padding: 1rem 1.5rem 3rem;
 }
 main > header { grid-column: 1 / -1; display: flex; flex-wrap: wrap; align-items: center; gap: 0.5rem; }
-hgroup { margin-inline-end: auto; }
+hgroup { display: flex; flex: 1 1 20rem; flex-flow: row wrap; align-items: baseline; gap: 0 1rem; }
 
 h1 { font-size: 1.9rem; }
 h1 em { color: var(--primary-text); }
@@ -41,6 +41,11 @@ code { font-family: var(--code-font); font-variant-ligatures: none; }
 details.panel { padding: 0.5rem 1rem; }
 .padded { display: grid; grid-template-columns: minmax(0, 1fr); gap: 0.6rem; padding: 1rem; }
 .padded p { margin: 0; }
+
+/* The reason stays in sight while someone scrolls down a tall tree. */
+@media (min-width: 40rem) and (min-height: 36rem) {
+  .pinned { position: sticky; top: 0; z-index: 2; background: var(--card); }
+}
 
 @media (max-width: 62rem) {
   main { grid-template-columns: minmax(0, 1fr); padding-inline: 0.75rem; }

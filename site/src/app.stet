@@ -84,8 +84,10 @@ view Masthead() {
 
 view Parse() {
   <section id="parse" class="panel" aria-label="The parse">
-    <Controls/>
-    <Narration/>
+    <div class="pinned">
+      <Controls/>
+      <Narration/>
+    </div>
     <Stage/>
     <Outcome/>
   </section>

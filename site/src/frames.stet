@@ -26,7 +26,7 @@ pub fn record(tokens: [Token], priorities: Priorities) -> List<Frame> {
   var frames: List<Frame> = [
     Frame {
       action: "Ready to parse",
-      reason: "Press Play or Next. Values go straight to the row of trees, and operators wait on the stack.",
+      reason: "Press Play or Next to move the first token. Dotted lines show where branches will grow.",
     },
   ]
   loop {

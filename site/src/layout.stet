@@ -13,7 +13,7 @@ const character_width = 10
 const longest_label = 14
 const line_height = 48
 const slot_height = 40
-const least_gap = 8
+const least_gap = 6
 const widest_gap = 64
 const least_depth = 4 * level_height
 

@@ -23,6 +23,9 @@ pub view Ladder() {
       }
     </div>
     <Rungs/>
+    <small class="muted">
+      <code>"neg"</code>" is a minus used as a sign, as in "<code>"-4"</code>"."
+    </small>
   </section>
 }
 

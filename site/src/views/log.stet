@@ -2,6 +2,7 @@
 import fields
 import extra/data_table { column }
 import ../session
+import ./player { show_step }
 import ./prose { Prose }
 
 data Line { step: Int, action: Text, stack: Text, postfix: Text }
@@ -9,9 +10,9 @@ Line is fields.Fields
 
 pub view StepLog() {
   live columns = [
-    column("step", "Step", sortable: false),
-    column("action", "Move", sortable: false),
-    column("stack", "Stack", sortable: false, cell_class: "tokens"),
+    column("step", "Step", sortable: false, width: 80),
+    column("action", "Move", sortable: false, width: 240),
+    column("stack", "Stack", sortable: false, width: 160, cell_class: "tokens"),
     column("postfix", "Trees, in postfix", sortable: false, cell_class: "tokens"),
   ]
   live lines = List.filled_by(session.last_step, index => {
@@ -33,7 +34,7 @@ pub view StepLog() {
           class="link"
           aria-label="Go to step {line.step}"
           aria-current={if line.step == session.step { "step" }}
-          on.click={show(line.step)}
+          on.click={show_step(line.step)}
         >
           "{line.step}"
         </button>
@@ -42,9 +43,4 @@ pub view StepLog() {
       }
     }
   </data_table.Table>
-}
-
-fn show(step: Int) {
-  session.go_to(step)
-  Window.scroll_into_view("parse")
 }

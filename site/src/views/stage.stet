@@ -26,7 +26,8 @@ pub view Stage() {
   }
 
   <div id="stage" key={session.text}>
-    if @plan.width > @room {
+    // A picture that has to shrink by more than a quarter can be zoomed.
+    if @plan.width * 3 > @room * 4 {
       <Zoomable label="The yard">
         <Picture plan={@plan} frame={session.frame}/>
       </Zoomable>
@@ -57,7 +58,13 @@ view Picture(plan: Layout, frame: Frame) {
         class.offender={frame.move is some(:stop(_)) and (frame.subject == at or frame.rival == at)}
         style.transform="translate({point.x}px, {point.y}px)"
       >
-        <Chip label={if place == :input { token.text } else { session.labels[at] }}/>
+        <Chip
+          label={match place {
+            :input => token.text
+            :tree if token.kind is :call => token.name()
+            else => session.labels[at]
+          }}
+        />
       </g>
     }
   </svg>
