@@ -1,4 +1,8 @@
+import random
 import test_tabs { css, open_tab, wait }
+import ./link { write_table }
+import ./model { model_reading }
+import ./priorities { Operator, Preset, top_level }
 
 with test_tabs
 
@@ -150,4 +154,38 @@ test "a link with a damaged table gets the standard one" {
   set_time_limit(120s)
   tab = open_tab("/?expression=1&table=99")
   expect tab.texts(css(".presets [aria-pressed=true]")) == ["Maths"]
+}
+
+// The other tests of the parser run its native build, and this one runs the browser's.
+test "the page reads an expression as the model does, under shuffled tables" {
+  set_time_limit(240s)
+  text = "1 ^ -2 * 3 - 4 - f(-5 % 6 + 7, 8) / (9 + a) ^ b ^ c"
+  var priorities = Preset.standard.priorities(), dice = random.new(1)
+  tab = open_tab("/")
+  for _ in 0..10 {
+    for operator in Operator.all {
+      level = 1 + dice.below(top_level)
+      priorities = priorities.moved(operator, level).regrouped(level)
+    }
+
+    tab.visit("/?expression=&table={write_table(priorities)}")
+    tab.paste("Expression", text)
+    tab.click("Last step")
+    expect model_reading(text, priorities) == :bracketed(tab.texts(css("#outcome dd"))[0])
+  }
+}
+
+test "the page fits a phone" {
+  set_time_limit(120s)
+  tab = open_tab("/")
+  tab.resize(360, 740)
+  tab.click("Left to right")
+  tab.click("Last step")
+  tab.click(css("summary"))
+  expect not tab.overflows_horizontally(css("html"))
+}
+
+test "random use doesn't break the page" {
+  set_time_limit(240s)
+  open_tab("/").run_random_steps(60)
 }

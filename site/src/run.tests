@@ -1,5 +1,6 @@
-import ./priorities { Operator, Preset }
-import ./tokens { Kind, scan }
+import ./model { Growth, grown, model_reading }
+import ./priorities { Preset }
+import ./tokens { scan }
 
 fn run_of(text: Str, preset: Preset = :standard) -> Run { parse(scan(text), preset.priorities()) }
 
@@ -65,80 +66,12 @@ test "malformed input stops at the offending token" {
   expect run_of("1 + 1.2.3").outcome == :stopped(2, :unreadable)
 }
 
-// The model is a parser of another kind, which climbs priorities by recursion and has no stack. It
-// gives the bracketed form, or fails with `at` on the token that it can't take.
-type Model { tokens: List<Token>, priorities: Priorities, at: Int = 0 }
-type Refused {}
-
-fn Model.eat(edit self, kind: Kind) -> Bool {
-  is_next = @tokens.get(@at)?.kind == kind
-  if is_next { @at += 1 }
-  is_next
-}
-
-fn Model.expression(edit self, lowest: Int) -> Text fails Refused {
-  var text = @operand()
-  while @tokens.get(@at)?.kind is some(:operator(operator))
-      and @priorities.level(operator) >= lowest {
-    @at += 1
-    text = "({text} {operator.symbol} {@right_of(operator)})"
-  }
-
-  text
-}
-
-fn Model.right_of(edit self, operator: Operator) -> Text fails Refused {
-  level = @priorities.level(operator)
-  @expression(if @priorities.grouping(level) == :left { level + 1 } else { level })
-}
-
-fn Model.operand(edit self) -> Text fails Refused {
-  if @eat(:number) or @eat(:name) { return @tokens[@at - 1].text }
-  if @eat(:operator(:subtract)) { return "(-{@right_of(:negate)})" }
-  if @eat(:call) { return @rest_of_call() }
-  if not @eat(:open) { fail Refused {} }
-  inner = @expression(0)
-  if not @eat(:close) { fail Refused {} }
-  inner
-}
-
-fn Model.rest_of_call(edit self) -> Text fails Refused {
-  start = copy @tokens[@at - 1].text
-  if @eat(:close) { return "{start})" }
-  var arguments: List<Text> = [@expression(0)]
-  while @eat(:comma) { arguments.push(@expression(0)) }
-  if not @eat(:close) { fail Refused {} }
-  "{start}{arguments.join(", ")})"
-}
-
 fn expect_same_as_model(text: Str, priorities: Priorities) {
-  tokens = scan(text)
-  var model = Model { tokens, priorities }
-  form = some(model.expression(0)) catch _ { none }
-  expected = if model.at == tokens.size { form } else { none }
-  match parse(tokens, priorities).outcome {
-    :parsed(tree) => expect expected == tree.bracketed(tokens)
-    :stopped(at, _) => expect expected is none and at == model.at
+  expected = model_reading(text, priorities)
+  match parse(scan(text), priorities).outcome {
+    :parsed(tree) => expect expected == :bracketed(tree.bracketed(scan(text)))
+    :stopped(at, _) => expect expected == :refused(at)
   }
-}
-
-type Infix = Operator where it != :negate
-type Growth = append(Infix) | append_negative(Infix) | prepend(Infix) | negate | bracket | pass
-
-fn grown(growths: [Growth]) -> Text {
-  var text = "x"
-  for number, growth in growths {
-    text = match growth {
-      :append(operator) => "{text} {operator.symbol} {number}"
-      :append_negative(operator) => "{text} {operator.symbol} - {number}"
-      :prepend(operator) => "{number} {operator.symbol} {text}"
-      :negate => "- {text}"
-      :bracket => "( {text} )"
-      :pass => "f( {number} , {text} , g( ) )"
-    }
-  }
-
-  text
 }
 
 test "any expression under any table gets the model's tree" (

@@ -1,0 +1,75 @@
+import ./priorities { Operator, Priorities }
+import ./tokens { Kind, Token, scan }
+
+pub type Reading = bracketed(Text) | refused(at: Int)
+
+pub fn model_reading(text: Str, priorities: Priorities) -> Reading {
+  var model = Model { tokens: scan(text), priorities }
+  form = model.expression(0) catch _ { return :refused(model.at) }
+  if model.at == model.tokens.size { :bracketed(form) } else { :refused(model.at) }
+}
+
+// The model is a parser of another kind, which climbs priorities by recursion and has no stack. It
+// gives the bracketed form, or fails with `at` on the token that it can't take.
+type Model { tokens: List<Token>, priorities: Priorities, at: Int = 0 }
+type Refused {}
+
+fn Model.eat(edit self, kind: Kind) -> Bool {
+  is_next = @tokens.get(@at)?.kind == kind
+  if is_next { @at += 1 }
+  is_next
+}
+
+fn Model.expression(edit self, lowest: Int) -> Text fails Refused {
+  var text = @operand()
+  while @tokens.get(@at)?.kind is some(:operator(operator))
+      and @priorities.level(operator) >= lowest {
+    @at += 1
+    text = "({text} {operator.symbol} {@right_of(operator)})"
+  }
+
+  text
+}
+
+fn Model.right_of(edit self, operator: Operator) -> Text fails Refused {
+  level = @priorities.level(operator)
+  @expression(if @priorities.grouping(level) == :left { level + 1 } else { level })
+}
+
+fn Model.operand(edit self) -> Text fails Refused {
+  if @eat(:number) or @eat(:name) { return @tokens[@at - 1].text }
+  if @eat(:operator(:subtract)) { return "(-{@right_of(:negate)})" }
+  if @eat(:call) { return @rest_of_call() }
+  if not @eat(:open) { fail Refused {} }
+  inner = @expression(0)
+  if not @eat(:close) { fail Refused {} }
+  inner
+}
+
+fn Model.rest_of_call(edit self) -> Text fails Refused {
+  start = copy @tokens[@at - 1].text
+  if @eat(:close) { return "{start})" }
+  var arguments: List<Text> = [@expression(0)]
+  while @eat(:comma) { arguments.push(@expression(0)) }
+  if not @eat(:close) { fail Refused {} }
+  "{start}{arguments.join(", ")})"
+}
+
+pub type Infix = Operator where it != :negate
+pub type Growth = append(Infix) | append_negative(Infix) | prepend(Infix) | negate | bracket | pass
+
+pub fn grown(growths: [Growth]) -> Text {
+  var text = "x"
+  for number, growth in growths {
+    text = match growth {
+      :append(operator) => "{text} {operator.symbol} {number}"
+      :append_negative(operator) => "{text} {operator.symbol} - {number}"
+      :prepend(operator) => "{number} {operator.symbol} {text}"
+      :negate => "- {text}"
+      :bracket => "( {text} )"
+      :pass => "f( {number} , {text} , g( ) )"
+    }
+  }
+
+  text
+}

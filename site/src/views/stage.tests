@@ -1,0 +1,51 @@
+import test_tabs { BrowserTab, css, open_tab }
+
+with test_tabs
+
+// Gives the middle of the token with this label, as the picture has it.
+fn middle(tab: BrowserTab, label: Str) -> (Int, Int) {
+  found = numbers(tab.attribute(css(".token", text: label), "style") else "")
+  (found[0], found[1])
+}
+
+fn numbers(text: Str) -> List<Int> {
+  text.replace("(", " ").replace("px", " ").words().list().filter_map(word => word.to_int())
+}
+
+// Names the tokens at the two ends of each branch.
+fn branches(tab: BrowserTab) -> List<Text> {
+  labels = Map.of(tab.texts(css(".in-tree")), label => (middle(tab, label), copy label))
+  List.filled_by(tab.count(css(".branch")), index => {
+    path = numbers(tab.attribute(css(":nth-child({index + 1} of .branch)"), "d") else "")
+    child = labels.get((path[0], path[1])) else "nothing"
+    parent = labels.get((path[path.size - 2], path[path.size - 1])) else "nothing"
+    "{child} under {parent}"
+  })
+}
+
+test "the drawn branches join the right tokens, and follow the table" {
+  set_time_limit(120s)
+  tab = open_tab("/")
+  tab.type("Expression", "1 + 2 * f(3, -4)")
+  tab.click("Last step")
+  call: List<Text> = ["3 under f", "4 under neg", "neg under f"]
+  expect branches(tab).sorted()
+    == (call + ["1 under +", "* under +", "2 under *", "f under *"]).sorted()
+  expect middle(tab, "1").0 < middle(tab, "2").0 < middle(tab, "3").0 < middle(tab, "4").0
+  expect middle(tab, "+").1 < middle(tab, "*").1
+
+  tab.click("Left to right")
+  tab.click("Last step")
+  expect branches(tab).sorted()
+    == (call + ["1 under +", "2 under +", "+ under *", "f under *"]).sorted()
+}
+
+test "the stack is drawn with its newest entry on top, and the rival is marked" {
+  set_time_limit(120s)
+  tab = open_tab("/")
+  tab.type("Expression", "1 + 2 * 3 ^ 4")
+  tab.type("Step", "6")
+  expect middle(tab, "^").1 < middle(tab, "*").1 < middle(tab, "+").1
+  expect middle(tab, "^").0 == middle(tab, "+").0 and middle(tab, "+").0 < middle(tab, "1").0
+  expect tab.texts(css(".subject")) == ["^"] and tab.texts(css(".rival")) == ["*"]
+}
