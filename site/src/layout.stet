@@ -62,7 +62,8 @@ pub fn width_of(label: Str) -> Int {
 pub fn arrange(tokens: [Token], labels: [Text], frames: [Frame], room: Int) -> Layout {
   trees = frames[frames.size - 1].trees
   widths = labels.map(label => width_of(label))
-  stack_width = max(widths.max() else 0, 48) + 2 * margin
+  stacked = frames.filter_map(frame => widths[try frame.stack.last()])
+  stack_width = max(stacked.max() else 0, 48) + 2 * margin
   least_width = stack_width + row_width(trees, widths, least_gap) + margin
 
   var layout = Layout { width: max(room, least_width), stack_width }

@@ -1,4 +1,6 @@
 svg { display: block; width: 100%; user-select: none; }
+/* This keeps the zoom buttons off the leaves. */
+.shrunk svg { padding-bottom: 2.75rem; }
 text {
   font: 600 16px var(--code-font);
   font-variant-ligatures: none;

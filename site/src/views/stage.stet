@@ -28,7 +28,7 @@ pub view Stage() {
   <div id="stage" key={session.text}>
     // A picture that has to shrink by more than a quarter can be zoomed.
     if @plan.width * 3 > @room * 4 {
-      <Zoomable label="The yard">
+      <Zoomable class="shrunk" label="The yard">
         <Picture plan={@plan} frame={session.frame}/>
       </Zoomable>
     } else {
