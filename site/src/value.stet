@@ -3,6 +3,9 @@ import ./priorities { Operator }
 import ./tokens { Token }
 import ./tree { Tree }
 
+// From 2^53 on, a float can't hold every whole number.
+const first_inexact_integer = 9007199254740992.0
+
 type NoValue { why: Text }
 
 // Gives the number, or says why there isn't one.
@@ -12,7 +15,7 @@ pub fn describe(tree: Tree, tokens: [Token]) -> Text {
   rounded = if 0.001 <= exact.abs() < 1e9 { exact.round_to(6) } else { exact }
   printed = "{rounded}"
   digits = printed.strip_suffix(".0") else printed
-  if rounded == exact { digits } else { "≈ {digits}" }
+  if rounded == exact and exact.abs() < first_inexact_integer { digits } else { "≈ {digits}" }
 }
 
 fn evaluate(tree: Tree, tokens: [Token]) -> F64 fails NoValue {
