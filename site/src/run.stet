@@ -14,6 +14,7 @@ pub data Run { moves: List<Move>, outcome: Outcome }
 
 pub fn parse(tokens: [Token], priorities: Priorities) -> Run {
   claim terminates
+  claim never panics
   claim match result.outcome {
     :parsed(_) => every at in 0..=tokens.size { grammar.problem_at(tokens, at) is none }
     :stopped(at, problem) => grammar.problem_at(tokens, at) == some(problem)
