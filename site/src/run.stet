@@ -21,6 +21,7 @@ pub fn parse(tokens: [Token], priorities: Priorities) -> Run {
       and every earlier in 0..at { grammar.problem_at(tokens, earlier) is none }
   }
 
+  // The tree spells out just what was typed, so it can't get around the table by adding brackets.
   claim if result.outcome is :parsed(tree) {
     contents.of_tree(tree) == contents.typed(tokens, tokens.size)
   }

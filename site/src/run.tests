@@ -36,6 +36,12 @@ test "the standard table reads expressions as at school" {
   expect bracketed("f() + g(1 + 2, h(3))") == "(f() + g((1 + 2), h(3)))"
 }
 
+test "the tree keeps each typed bracket and argument where it was" {
+  expect run_of("1 * (2)").outcome == :parsed(:binary(1, :multiply, :leaf(0), :group(2, :leaf(3))))
+  expect run_of("f(1) + 2").outcome == :parsed(:binary(3, :add, :call(0, [:leaf(1)]), :leaf(4)))
+  expect run_of("f(g(), 1)").outcome == :parsed(:call(0, [:call(1, []), :leaf(4)]))
+}
+
 test "another table gives another tree" {
   expect bracketed("-2 ^ 3 ^ 2", :spreadsheet) == "(((-2) ^ 3) ^ 2)"
   expect bracketed("1 + 2 * 3", :leftward) == "((1 + 2) * 3)"

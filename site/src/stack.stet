@@ -37,7 +37,7 @@ pub fn Waiting.completed(self, take last: Tree) -> Tree {
   match self {
     :infix(at, operator, left) => :binary(at, operator, left, last)
     :sign(at) => :negation(at, last)
-    :bracket(_) => :group(last)
+    :bracket(at) => :group(at, last)
     :call(at, arguments) => :call(at, arguments + [last])
   }
 }

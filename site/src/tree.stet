@@ -3,13 +3,13 @@ import ./priorities { Operator }
 import ./tokens { Token }
 
 // `at` is the position of a node's token in the input. A `group` records that its tree was typed in
-// brackets. It has no token of its own, and isn't drawn.
+// brackets. Its token is the opening one, and it isn't drawn.
 pub type Tree =
   | leaf(at: Size)
   | negation(at: Size, operand: Tree)
   | binary(at: Size, operator: Operator, left: Tree, right: Tree)
   | call(at: Size, arguments: List<Tree>)
-  | group(inner: Tree)
+  | group(at: Size, inner: Tree)
 
 // A tree as it's drawn, with just a token at each node.
 pub data Node { at: Size, children: List<Node> }
@@ -20,7 +20,7 @@ pub fn Tree.root(self) -> Node {
     :negation(at, operand) => Node { at, children: [operand.root()] }
     :binary(at, _, left, right) => Node { at, children: [left.root(), right.root()] }
     :call(at, arguments) => Node { at, children: arguments.map(argument => argument.root()) }
-    :group(inner) => inner.root()
+    :group(_, inner) => inner.root()
   }
 }
 
@@ -33,7 +33,7 @@ pub fn Tree.bracketed(self, tokens: [Token]) -> Text {
       "({left.bracketed(tokens)} {operator.symbol} {right.bracketed(tokens)})"
     :call(at, arguments) =>
       "{tokens[at].text}{arguments.map(argument => argument.bracketed(tokens)).join(", ")})"
-    :group(inner) => inner.bracketed(tokens)
+    :group(_, inner) => inner.bracketed(tokens)
   }
 }
 
@@ -49,6 +49,6 @@ pub fn Tree.postfix(self, tokens: [Token]) -> Text {
       operands = arguments.map(argument => "{argument.postfix(tokens)} ").join("")
       "{operands}{tokens[at].name()}:{arguments.size}"
     }
-    :group(inner) => inner.postfix(tokens)
+    :group(_, inner) => inner.postfix(tokens)
   }
 }

@@ -26,7 +26,7 @@ fn evaluate(tree: Tree, tokens: [Token]) -> F64 fails NoValue {
       combine(operator, evaluate(left, tokens), evaluate(right, tokens))
     :call(at, arguments) =>
       apply(tokens[at].name(), arguments.map(argument => evaluate(argument, tokens)))
-    :group(inner) => evaluate(inner, tokens)
+    :group(_, inner) => evaluate(inner, tokens)
   }
 
   if not value.is_finite() { fail NoValue { why: "part of it is undefined or too large" } }

@@ -1,42 +1,66 @@
 // The terms of the first rule: every number, name, function and operator is in the tree exactly
-// once. A part is its token's position, with the operator that was typed there if it is one.
+// once. Brackets and commas count as parts too, so a tree can't add, drop or move any of those.
 import ../priorities { Operator }
 import ../stack { Waiting }
 import ../tokens { Token }
 import ../tree { Tree }
 
-// The parts among the first `count` tokens, which are all but the brackets and commas.
-pub spec fn typed(tokens: [Token], count: Int) -> [(Int, Operator?)] {
+// `at` is a token's position. No tree has an `unreadable` part.
+pub spec type Part =
+  | value(at: Int)
+  | operator(at: Int, operator: Operator)
+  | call(at: Int)
+  | open(at: Int)
+  | comma
+  | close
+  | unreadable
+
+// A part for each of the first `count` tokens.
+pub spec fn typed(tokens: [Token], count: Int) -> [Part] {
   if count <= 0 or count > tokens.size { return [] }
 
-  match tokens[count - 1].kind {
-    :open | :comma | :close => typed(tokens, count - 1)
-    :operator(operator) => typed(tokens, count - 1) + [(count - 1, some(operator))]
-    else => typed(tokens, count - 1) + [(count - 1, none)]
+  at = count - 1
+  part: Part = match tokens[at].kind {
+    :number | :name => :value(at)
+    :operator(operator) => :operator(at, operator)
+    :call => :call(at)
+    :open => :open(at)
+    :comma => :comma
+    :close => :close
+    :bad_number | :unknown => :unreadable
   }
+
+  typed(tokens, at) + [part]
 }
 
-// The parts of a tree, read from left to right.
-pub spec fn of_tree(tree: Tree) -> [(Int, Operator?)] {
+// What you'd type to get this tree.
+pub spec fn of_tree(tree: Tree) -> [Part] {
   match tree {
-    :leaf(at) => [(at, none)]
-    :negation(at, operand) => [(at, some(Operator.subtract))] + of_tree(operand)
-    :binary(at, operator, left, right) => of_tree(left) + [(at, some(operator))] + of_tree(right)
-    :call(at, arguments) => [(at, none)] + arguments.flat_map(argument => of_tree(argument))
-    :group(inner) => of_tree(inner)
+    :leaf(at) => [Part.value(at)]
+    :negation(at, operand) => [Part.operator(at, :subtract)] + of_tree(operand)
+    :binary(at, operator, left, right) =>
+      of_tree(left) + [Part.operator(at, operator)] + of_tree(right)
+    :call(at, []) => [Part.call(at), Part.close]
+    :call(at, arguments) => {
+      // The closing bracket takes the place of the last argument's comma.
+      listed = arguments.flat_map(argument => of_tree(argument) + [Part.comma])
+      [Part.call(at)] + listed[..max(listed.size - 1, 0)] + [Part.close]
+    }
+    :group(at, inner) => [Part.open(at)] + of_tree(inner) + [Part.close]
   }
 }
 
-pub spec fn of_waiting(waiting: Waiting) -> [(Int, Operator?)] {
+pub spec fn of_waiting(waiting: Waiting) -> [Part] {
   match waiting {
-    :infix(at, operator, left) => of_tree(left) + [(at, some(operator))]
-    :sign(at) => [(at, some(Operator.subtract))]
-    :bracket(_) => []
-    :call(at, arguments) => [(at, none)] + arguments.flat_map(argument => of_tree(argument))
+    :infix(at, operator, left) => of_tree(left) + [Part.operator(at, operator)]
+    :sign(at) => [Part.operator(at, :subtract)]
+    :bracket(at) => [Part.open(at)]
+    :call(at, arguments) =>
+      [Part.call(at)] + arguments.flat_map(argument => of_tree(argument) + [Part.comma])
   }
 }
 
-pub spec fn of_yard(stack: [Waiting], value: Tree?) -> [(Int, Operator?)] {
+pub spec fn of_yard(stack: [Waiting], value: Tree?) -> [Part] {
   waiting = stack.flat_map(entry => of_waiting(entry))
   if value is some(tree) { waiting + of_tree(tree) } else { waiting }
 }

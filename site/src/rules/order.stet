@@ -35,7 +35,7 @@ pub spec fn obeys(tree: Tree, priorities: Priorities) -> Bool {
       and obeys(right, priorities)
       and may_follow(some(operator), right, priorities)
     :call(_, arguments) => arguments.all(argument => obeys(argument, priorities))
-    :group(inner) => obeys(inner, priorities)
+    :group(_, inner) => obeys(inner, priorities)
   }
 }
 
