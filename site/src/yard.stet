@@ -3,6 +3,7 @@ import ./priorities { Operator, Priorities }
 import ./rules/contents
 import ./rules/grammar
 import ./rules/order
+import ./rules/steps
 import ./stack { Waiting, top_operator }
 import ./tokens { Kind, Token }
 import ./tree { Tree }
@@ -79,6 +80,10 @@ pub fn Yard.step(edit self) -> Move {
   claim if result == :finish {
     @position == @tokens.size and @stack.is_empty() and @value is not none
   }
+
+  // The move names the token, the operator, the rival and the arguments that were dealt with.
+  claim steps.fits(result, old self)
+  claim steps.leads_to(result, old self, self)
 
   // The top operator is popped just when it's due, and no other operator ever leaves.
   spec is_due =
