@@ -1,6 +1,8 @@
 // A parse as the page shows it: a frame for the start, and then one for each move.
-import ./priorities { Operator, Priorities }
+import ./priorities { Operator }
 import ./reasons
+import ./rules/steps
+import ./run { Run }
 import ./tokens { Token }
 import ./tree { Node }
 import ./yard { Move, Yard }
@@ -21,23 +23,51 @@ pub data Frame {
   postfix: Text = "",
 }
 
-pub fn record(tokens: [Token], priorities: Priorities) -> List<Frame> {
-  var yard = Yard(tokens, priorities)
+// Goes through the run again, to see the yard at each of its moves.
+pub fn record(run: Run) -> List<Frame> {
+  claim result.size == run.moves.size + 1
+  claim every at, move in run.moves { result[at + 1].tells(move, run.yards[at]) }
+
+  var yard = Yard(run.tokens, run.priorities)
   var frames: List<Frame> = [
     Frame {
       action: "Ready to parse",
       reason: "Press Play or Next to move the first token. Dotted lines show where branches will grow.",
     },
   ]
-  loop {
+  for made in 0..run.moves.size {
+    invariant frames.size == made + 1 and identical(yard, run.yards[made])
+    invariant every at in 0..made { frames[at + 1].tells(run.moves[at], run.yards[at]) }
+
     before = copy yard
     move = yard.step()
+    proof steps.only_one_step(before, move, yard, run.moves[made], run.yards[made + 1])
     frames.push(frame_of(before, move, yard))
-    if move is :finish | :stop(_) { return frames }
   }
+
+  frames
+}
+
+// The frame has this move's words, and marks the tokens that it dealt with in `before`.
+pub spec fn Frame.tells(self, move: Move, before: Yard) -> Bool {
+  next: Int? = some(before.position)
+  top: Int? = steps.top_token(before)
+  @move == some(move)
+    and @action == reasons.action(move, before)
+    and @reason == reasons.reason(move, before)
+    and match move {
+      :pop(_, _, some(_)) => @subject == top and @rival == next
+      :pop(_, _, none) | :close_call(_, _) => @subject == top and @rival is none
+      :push(_, some(_)) | :stop(:unclosed(_)) => @subject == next and @rival == top
+      :finish => @subject is none and @rival is none
+      else => @subject == next and @rival is none
+    }
 }
 
 fn frame_of(before: Yard, move: Move, after: Yard) -> Frame {
+  proved require steps.fits(move, before)
+  claim result.tells(move, before)
+
   trees = after.trees()
   Frame {
     move,

@@ -1,9 +1,10 @@
 import ./priorities { Preset }
+import ./run { parse }
 import ./tokens { scan }
 
 test "a frame says where each token is, and which two were compared" {
   tokens = scan("(1)*-2-3")
-  frames = record(tokens, Preset.standard.priorities())
+  frames = record(parse(tokens, Preset.standard.priorities()))
   frame = frames[7]
   places = List.filled_by(tokens.size, at => frame.place_of(at))
   expect places == [:dropped, :tree, :dropped, :stack, :tree, :tree, :input, :input]

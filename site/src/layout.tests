@@ -1,10 +1,11 @@
 import ./frames { record, token_labels }
 import ./priorities { Priorities }
+import ./run { parse }
 import ./tokens { scan }
 
 test "no token covers another or leaves the picture, at any step" (priorities: Priorities) {
   tokens = scan(each("a_very_long_function(1) * -b(2, -3) ^ 4 - 5", "((((((((((-1", ""))
-  frames = record(tokens, priorities)
+  frames = record(parse(tokens, priorities))
   names = token_labels(tokens, frames)
   layout = arrange(tokens, names, frames, each(300, 900))
   for frame in frames {

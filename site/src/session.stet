@@ -29,7 +29,7 @@ pub var speed = Speed.normal
 pub live is_too_long = @text.char_count() > longest_expression
 pub live tokens = scan(if @is_too_long { "" } else { @text })
 pub live run = parse(@tokens, @priorities)
-pub live frames = record(@tokens, @priorities)
+pub live frames = record(@run)
 pub live labels = token_labels(@tokens, @frames)
 pub live last_step = @frames.size - 1
 pub live is_at_end = @step == @last_step

@@ -82,8 +82,7 @@ pub fn Yard.step(edit self) -> Move {
   }
 
   // The move names the token, the operator, the rival and the arguments that were dealt with.
-  claim steps.fits(result, old self)
-  claim steps.leads_to(result, old self, self)
+  claim steps.is_step(old self, result, self)
 
   // The top operator is popped just when it's due, and no other operator ever leaves.
   spec is_due =

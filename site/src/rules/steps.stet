@@ -1,10 +1,41 @@
 // What each move means. A step's reason is worded from its move, so the move has to name what the
 // step really dealt with. This reads the stack for itself, and uses none of the parser's helpers.
-import ../priorities { Operator }
+import ../priorities { Operator, Priorities }
 import ../stack { Waiting }
+import ../tokens { Token }
 import ../tree { Tree }
 import ../yard { Move, Yard }
 import ./grammar
+import ./order
+
+pub spec fn is_start(yard: Yard, tokens: [Token], priorities: Priorities) -> Bool {
+  identical(yard.tokens[..], tokens)
+    and identical(yard.priorities, priorities)
+    and yard.position == 0
+    and yard.stack.is_empty()
+    and yard.value is none
+}
+
+// `move` is the one that's due in `before`, and it gives `after`.
+pub spec fn is_step(before: Yard, move: Move, after: Yard) -> Bool {
+  identical(after.tokens, before.tokens)
+    and identical(after.priorities, before.priorities)
+    and is_due(move, before)
+    and leads_to(move, before, after)
+}
+
+pub spec fn is_due(move: Move, yard: Yard) -> Bool {
+  next = yard.tokens.get(yard.position)?.kind
+  fits(move, yard)
+    and (move is :pop(_, _, _))
+      == order.must_leave(yard.stack, yard.value is not none, next, yard.priorities)
+}
+
+// These terms leave the parser no choice, so any two loops that follow them agree.
+pub proof fn only_one_step(before: Yard, move: Move, after: Yard, other_move: Move, other: Yard) {
+  require is_step(before, move, after), is_step(before, other_move, other)
+  claim move == other_move and identical(after, other)
+}
 
 // All that the move names is there in the yard that it's made in.
 pub spec fn fits(move: Move, yard: Yard) -> Bool {

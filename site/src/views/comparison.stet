@@ -16,11 +16,8 @@ pub view Comparison() {
         "First difference: "
         <button class="link" on.click={show_step(step)}>"step {step}"</button>
       </h2>
-      <Side
-        title="Before"
-        frame={record(session.tokens, earlier)[step]}
-        outcome={parse(session.tokens, earlier).outcome}
-      />
+      before = parse(session.tokens, earlier)
+      <Side title="Before" frame={record(before)[step]} outcome={before.outcome}/>
       <Side title="Now" frame={session.frames[step]} outcome={session.run.outcome}/>
     } else {
       <h2>"No difference"</h2>
