@@ -1,6 +1,7 @@
 // A parse as the page shows it: a frame for the start, and then one for each move.
 import ./priorities { Operator }
 import ./reasons
+import ./rules/picture
 import ./rules/steps
 import ./run { Run }
 import ./tokens { Token }
@@ -27,6 +28,8 @@ pub data Frame {
 pub fn record(run: Run) -> List<Frame> {
   claim result.size == run.moves.size + 1
   claim every at, move in run.moves { result[at + 1].tells(move, run.yards[at]) }
+  claim every at, frame in result { frame.shows(run.yards[at]) }
+  claim every frame in result { frame.has_each_once(run.tokens) }
 
   var yard = Yard(run.tokens, run.priorities)
   var frames: List<Frame> = [
@@ -38,6 +41,8 @@ pub fn record(run: Run) -> List<Frame> {
   for made in 0..run.moves.size {
     invariant frames.size == made + 1 and identical(yard, run.yards[made])
     invariant every at in 0..made { frames[at + 1].tells(run.moves[at], run.yards[at]) }
+    invariant every at, frame in frames { frame.shows(run.yards[at]) }
+    invariant every frame in frames { frame.has_each_once(run.tokens) }
 
     before = copy yard
     move = yard.step()
@@ -64,9 +69,29 @@ pub spec fn Frame.tells(self, move: Move, before: Yard) -> Bool {
     }
 }
 
+// The frame has this yard's input, stack and trees.
+pub spec fn Frame.shows(self, yard: Yard) -> Bool {
+  @next == yard.position
+    and @stack == yard.stack.map(entry => picture.token_of(entry))
+    and picture.draws_each(@trees, picture.row(yard.stack, yard.value))
+}
+
+// Each number, name, function and operator is in just one place: the input, the stack or a tree.
+pub spec fn Frame.has_each_once(self, tokens: [Token]) -> Bool {
+  every at, token in tokens {
+    if picture.belongs_in_tree(token) { @times_shown(at) == 1 }
+  }
+}
+
+spec fn Frame.times_shown(self, at: Int) -> Int {
+  in_input = if at >= @next { 1 } else { 0 }
+  in_input + @stack.count(waiting => waiting == at) + picture.times_drawn(@trees, at)
+}
+
 fn frame_of(before: Yard, move: Move, after: Yard) -> Frame {
   proved require steps.fits(move, before)
-  claim result.tells(move, before)
+  claim result.tells(move, before) and result.shows(after)
+  claim result.has_each_once(after.tokens) by { each_is_shown_once(result, after) }
 
   trees = after.trees()
   Frame {
@@ -90,7 +115,25 @@ fn frame_of(before: Yard, move: Move, after: Yard) -> Frame {
   }
 }
 
+proof fn each_is_shown_once(frame: Frame, yard: Yard) {
+  require frame.shows(yard)
+  claim frame.has_each_once(yard.tokens)
+
+  prove every at, token in yard.tokens {
+    if picture.belongs_in_tree(token) { frame.times_shown(at) == 1 }
+  } by {
+    picture.drawn_once(yard, frame.trees, at)
+  }
+}
+
 pub fn Frame.place_of(self, at: Size) -> Place {
+  claim match result {
+    :input => at >= @next
+    :stack => at < @next and @stack.has(at)
+    :tree => at < @next and picture.times_drawn(@trees, at) > 0
+    :dropped => at < @next and not @stack.has(at) and picture.times_drawn(@trees, at) == 0
+  }
+
   if at >= @next { return :input }
   if @stack.has(at) { return :stack }
   if holds(@trees, at) { :tree } else { :dropped }
@@ -111,6 +154,8 @@ pub fn Frame.weighs(self, operator: Operator) -> Bool {
 }
 
 fn holds(nodes: [Node], at: Size) -> Bool {
+  claim result == (picture.times_drawn(nodes, at) > 0)
+
   nodes.any(node => node.at == at or holds(node.children, at))
 }
 

@@ -1,5 +1,6 @@
 // An expression's tree, and the two ways to write one out.
 import ./priorities { Operator }
+import ./rules/picture
 import ./tokens { Token }
 
 // `at` is the position of a node's token in the input. A `group` records that its tree was typed in
@@ -15,6 +16,8 @@ pub type Tree =
 pub data Node { at: Size, children: List<Node> }
 
 pub fn Tree.root(self) -> Node {
+  claim picture.draws(result, self)
+
   match self {
     :leaf(at) => Node { at, children: [] }
     :negation(at, operand) => Node { at, children: [operand.root()] }
