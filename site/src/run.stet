@@ -68,16 +68,3 @@ pub fn parse(tokens: [Token], priorities: Priorities) -> Run {
     return Run { tokens, priorities, moves, outcome, yards: proof_only(yards) }
   }
 }
-
-// The position of the first move at which two parses do something different.
-pub fn first_difference(one: [Move], other: [Move]) -> Size? {
-  spec shared = min(one.size, other.size)
-  claim every at in 0..(result else shared) { one[at] == other[at] }
-  claim if result is some(at) { at < shared and one[at] != other[at] }
-
-  for at in 0..min(one.size, other.size) {
-    if one[at] != other[at] { return at }
-  }
-
-  none
-}

@@ -1,9 +1,10 @@
 // The page's state: an expression, a table, and the step that's being looked at.
 import router
+import ./difference
 import ./frames { Frame, record, token_labels }
 import ./link
 import ./priorities { Preset, Priorities }
-import ./run { first_difference, parse }
+import ./run { parse }
 import ./tokens { scan }
 
 // Every step is kept and every token is drawn, so a much longer expression would be slow.
@@ -35,9 +36,9 @@ pub live last_step = @frames.size - 1
 pub live is_at_end = @step == @last_step
 pub live frame: Frame = @frames[@step]
 
-// Step 0 is the start, so a move's step is one more than its position.
 pub live differing_step: Int? = if @earlier_priorities is some(earlier) {
-  first_difference(parse(@tokens, earlier).moves, @run.moves).map(at => at + 1)
+  now = @run
+  difference.differing_step(parse(now.tokens, earlier), now)
 } else {
   none
 }
