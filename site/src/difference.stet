@@ -7,15 +7,10 @@ import ./yard { Move, Yard }
 // Step 0 is the start, so a move's step is one more than its position.
 pub fn differing_step(one: Run, other: Run) -> Size? {
   proved require identical(one.tokens, other.tokens)
-  claim (result is none) == (one.moves == other.moves)
-  claim if result is some(step) {
-    1 <= step <= min(one.moves.size, other.moves.size)
-      and one.moves[..step - 1] == other.moves[..step - 1]
-      and is_decided_otherwise(one, other, step - 1)
+  claim is_first(result, one, other)
+  claim if one.outcome is :parsed(_) or other.outcome is :parsed(_) {
+    (result is none) == (one.outcome == other.outcome)
   }
-
-  // The harm would be to report no difference when the tree has changed, or one when it hasn't.
-  claim if one.outcome is :parsed(_) { (result is none) == (one.outcome == other.outcome) }
 
   proof {
     script.is_followed(one)
@@ -25,6 +20,14 @@ pub fn differing_step(one: Run, other: Run) -> Size? {
   found = first_difference(one.moves, other.moves)
   proof same_moves_same_place(one, other, found else one.moves.size)
   (try found) + 1
+}
+
+// The runs make the same moves up to this step, or all the way if there's none.
+pub spec fn is_first(found: Size?, one: Run, other: Run) -> Bool {
+  step = found else return one.moves == other.moves
+  1 <= step <= min(one.moves.size, other.moves.size)
+    and one.moves[..step - 1] == other.moves[..step - 1]
+    and is_decided_otherwise(one, other, step - 1)
 }
 
 // Both moves weigh the same two operators. One pops and one pushes, because the tables disagree.

@@ -26,10 +26,7 @@ pub data Frame {
 
 // Goes through the run again, to see the yard at each of its moves.
 pub fn record(run: Run) -> List<Frame> {
-  claim result.size == run.moves.size + 1
-  claim every at, move in run.moves { result[at + 1].tells(move, run.yards[at]) }
-  claim every at, frame in result { frame.shows(run.yards[at]) }
-  claim every frame in result { frame.has_each_once(run.tokens) }
+  claim are_frames_of(result, run)
 
   var yard = Yard(run.tokens, run.priorities)
   var frames: List<Frame> = [
@@ -51,6 +48,13 @@ pub fn record(run: Run) -> List<Frame> {
   }
 
   frames
+}
+
+pub spec fn are_frames_of(frames: [Frame], run: Run) -> Bool {
+  frames.size == run.moves.size + 1
+    and every at, move in run.moves { frames[at + 1].tells(move, run.yards[at]) }
+    and every at, frame in frames { frame.shows(run.yards[at]) }
+    and every frame in frames { frame.has_each_once(run.tokens) }
 }
 
 // The frame has this move's words, and marks the tokens that it dealt with in `before`.

@@ -30,10 +30,14 @@ pub type Run {
       @moves.last() == some(:stop(problem)) and @yards[@moves.size].position == at
   }
 
+pub spec fn Run.is_of(self, tokens: [Token], priorities: Priorities) -> Bool {
+  identical(@tokens[..], tokens) and identical(@priorities, priorities)
+}
+
 pub fn parse(tokens: [Token], priorities: Priorities) -> Run {
   claim terminates
   claim never panics
-  claim identical(result.tokens[..], tokens) and identical(result.priorities, priorities)
+  claim result.is_of(tokens, priorities)
   claim match result.outcome {
     :parsed(_) => every at in 0..=tokens.size { grammar.problem_at(tokens, at) is none }
     :stopped(at, problem) => grammar.problem_at(tokens, at) == some(problem)

@@ -1,11 +1,11 @@
 // The page's state: an expression, a table, and the step that's being looked at.
 import router
-import ./difference
-import ./frames { Frame, record, token_labels }
+import ./frames { Frame, token_labels }
+import ./lesson { Lesson }
 import ./link
 import ./priorities { Preset, Priorities }
-import ./run { parse }
-import ./tokens { scan }
+import ./run { Run }
+import ./tokens { Token, scan }
 
 // Every step is kept and every token is drawn, so a much longer expression would be slow.
 pub const longest_expression = 300
@@ -19,52 +19,55 @@ pub table Speed | label: Str | pause: Duration {
 
 pub var text: Text = router.query("expression") else first_expression
 
-pub var priorities =
-  link.read_table(router.query("table") else "") else Preset.standard.priorities()
+var lesson = Lesson(
+  tokens_of(@text),
+  link.read_table(router.query("table") else "") else Preset.standard.priorities(),
+)
 
-pub var earlier_priorities: Priorities? = none
-pub var step = 0
 pub var is_playing = false
 pub var speed = Speed.normal
 
+// Views read these and not the whole lesson, so that a step redraws only what it changes.
 pub live is_too_long = @text.char_count() > longest_expression
-pub live tokens = scan(if @is_too_long { "" } else { @text })
-pub live run = parse(@tokens, @priorities)
-pub live frames = record(@run)
+pub live run: Run = @lesson.run
+pub live tokens: List<Token> = @run.tokens
+pub live priorities = @run.priorities
+pub live frames: List<Frame> = @lesson.frames
 pub live labels = token_labels(@tokens, @frames)
+pub live step: Int = @lesson.step
 pub live last_step = @frames.size - 1
 pub live is_at_end = @step == @last_step
 pub live frame: Frame = @frames[@step]
+pub live earlier: Run? = @lesson.earlier
+pub live differing_step: Int? = @lesson.differing_step
 
-pub live differing_step: Int? = if @earlier_priorities is some(earlier) {
-  now = @run
-  difference.differing_step(parse(now.tokens, earlier), now)
-} else {
-  none
+tested claim @tokens == tokens_of(@text)
+
+fn tokens_of(expression: Str) -> List<Token> {
+  scan(if expression.char_count() > longest_expression { "" } else { expression })
 }
 
 pub fn enter(expression: Str) {
+  @is_playing = false
   @text = expression
-  @earlier_priorities = none
-  go_to(0)
+  @lesson = Lesson(tokens_of(expression), @priorities)
 }
 
 pub fn change_table(changed: Priorities) {
   if changed == @priorities { return }
-  @earlier_priorities = @priorities
-  @priorities = changed
-  go_to(@differing_step else @step)
+  @is_playing = false
+  @lesson.change_table(changed)
 }
 
 pub fn go_to(wanted: Int) {
   @is_playing = false
-  @step = wanted.clamp(0, @last_step)
+  @lesson.go_to(wanted)
 }
 
 // Play makes its first move at once, and starts over if the parse has ended.
 pub fn play_or_pause() {
   if @is_playing { return go_to(@step) }
-  @step = if @is_at_end { 0 } else { @step + 1 }
+  go_to(if @is_at_end { 0 } else { @step + 1 })
   @is_playing = not @is_at_end
 }
 
@@ -76,7 +79,7 @@ task play {
 
   while not @is_at_end {
     await sleep(@speed.pause)
-    @step += 1
+    @lesson.go_to(@step + 1)
   }
 
   @is_playing = false

@@ -1,14 +1,14 @@
 // What the latest change to the table did.
 import icons { Icon }
 import ../frames { Frame, record }
-import ../run { Outcome, parse }
+import ../run { Outcome }
 import ../session
 import ./forms { Forms }
 import ./player { show_step }
 import ./prose { Prose }
 
 pub view Comparison() {
-  earlier = session.earlier_priorities else return
+  earlier = session.earlier else return
 
   <section id="comparison" class="panel padded">
     if session.differing_step is some(step) {
@@ -16,14 +16,13 @@ pub view Comparison() {
         "First difference: "
         <button class="link" on.click={show_step(step)}>"step {step}"</button>
       </h2>
-      before = parse(session.tokens, earlier)
-      <Side title="Before" frame={record(before)[step]} outcome={before.outcome}/>
+      <Side title="Before" frame={record(earlier)[step]} outcome={earlier.outcome}/>
       <Side title="Now" frame={session.frames[step]} outcome={session.run.outcome}/>
     } else {
       <h2>"No difference"</h2>
       <p class="muted">"This expression takes the same steps as it did before that change."</p>
     }
-    <button on.click={session.change_table(earlier)}>
+    <button on.click={session.change_table(earlier.priorities)}>
       <Icon name={icons.arrow_left_right}/>"Switch back"
     </button>
   </section>

@@ -1,0 +1,29 @@
+import ./priorities { Preset }
+import ./tokens { scan }
+
+fn lesson_on(text: Str) -> Lesson { Lesson(scan(text), Preset.standard.priorities()) }
+
+test "a step past either end stays at that end" {
+  var lesson = lesson_on("1 + 2")
+  lesson.go_to(each(6, Int.max_value()))
+  expect lesson.step == 5
+  lesson.go_to(each(-1, Int.min_value()))
+  expect lesson.step == 0
+}
+
+test "a table that shortens a malformed parse takes the step back with it" {
+  var lesson = lesson_on("1 * 2 * 3 + $")
+  lesson.go_to(99)
+  expect lesson.step == 9
+  lesson.change_table(Preset.rightward.priorities())
+  expect lesson.step == 4 and lesson.frames.size == 8
+}
+
+test "each change is compared with the table just before it" {
+  var lesson = lesson_on("1 + 2 * 3")
+  lesson.change_table(Preset.leftward.priorities())
+  expect lesson.differing_step == 4
+  lesson.go_to(7)
+  lesson.change_table(Preset.leftward.priorities().moved(:add, 7))
+  expect lesson.differing_step is none and lesson.step == 7
+}
