@@ -67,11 +67,29 @@ fn Priorities.with_grouping(self, level: Level, grouping: Grouping) -> Prioritie
 
 // An operator that's moved to an empty level goes on grouping as it did.
 pub fn Priorities.moved(self, operator: Operator, level: Level) -> Priorities {
+  claim result.level(operator) == level
+
+  // The harm would be to change how two other operators compare.
+  claim every left: Operator {
+    every right: Operator {
+      left == operator
+        or right == operator
+        or result.goes_first(left, right) == @goes_first(left, right)
+    }
+  }
+
+  claim if not @levels.has(level) { result.grouping(level) == @grouping(@level(operator)) }
+
   grouping = @grouping(if @levels.has(level) { level } else { @level(operator) })
   @with_level(operator, level).with_grouping(level, grouping)
 }
 
 pub fn Priorities.regrouped(self, level: Level) -> Priorities {
+  claim result.levels == @levels
+  claim every other: Level {
+    (result.grouping(other) != @grouping(other)) == (other == level)
+  }
+
   @with_grouping(level, if @grouping(level) == :left { :right } else { :left })
 }
 

@@ -4,6 +4,10 @@ import ./yard { Move, Problem, Yard }
 
 // In this file, `yard` is as it was before the move.
 pub fn action(move: Move, yard: Yard) -> Text {
+  claim terminates
+  claim never panics
+  claim not result.is_empty()
+
   match move {
     :plant => "Plant {next_token(yard)} as a tree"
     :push_sign => "Push `-` as `neg`"
@@ -21,6 +25,10 @@ pub fn action(move: Move, yard: Yard) -> Text {
 }
 
 pub fn reason(move: Move, yard: Yard) -> Text {
+  claim terminates
+  claim never panics
+  claim not result.is_empty()
+
   match move {
     :plant => "A value has nothing to wait for, so it goes straight to the row of trees."
     :push_sign =>

@@ -24,11 +24,17 @@ pub fn Token.name(self) -> Str {
 }
 
 pub fn scan(text: Str) -> List<Token> {
+  claim terminates
+  claim never panics
+  claim every token in result { token.kind is not :operator(:negate) }
+
   var characters = List<Char>(), tokens = List<Token>()
   for character in text.chars { characters.push(character) }
 
   var start = skip(characters, 0, is_blank)
   while start < characters.size {
+    decreases characters.size - start
+
     (kind, size) = first_token(characters[start..])
     tokens.push(Token { kind, text: without_blanks(characters[start..start + size]) })
     start = skip(characters, start + size, is_blank)
@@ -39,6 +45,8 @@ pub fn scan(text: Str) -> List<Token> {
 
 // Gives the kind of the token that `rest` begins with, and how many characters it takes up.
 fn first_token(rest: [Char]) -> (Kind, Int) {
+  claim 1 <= result.1 <= rest.size
+
   match rest {
     ['*', '*', ..] => (:operator(:power), 2)
     [first, ..] if is_numeric(first) => number_token(rest)
