@@ -171,7 +171,8 @@ test "the page reads an expression as the model does, under shuffled tables" {
     tab.visit("/?expression=&table={write_table(priorities)}")
     tab.paste("Expression", text)
     tab.click("Last step")
-    expect model_reading(text, priorities) == :bracketed(tab.texts(css("#outcome dd"))[0])
+    forms = tab.texts(css("#outcome dd"))
+    expect model_reading(text, priorities) == :forms(forms[0], forms[1])
   }
 }
 

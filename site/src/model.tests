@@ -1,17 +1,22 @@
 import ./priorities { Operator, Priorities }
 import ./tokens { Kind, Token, scan }
 
-pub type Reading = bracketed(Text) | refused(at: Int)
+pub type Reading = forms(bracketed: Text, postfix: Text) | refused(at: Int)
 
 pub fn model_reading(text: Str, priorities: Priorities) -> Reading {
   var model = Model { tokens: scan(text), priorities }
   form = model.expression(0) catch _ { return :refused(model.at) }
-  if model.at == model.tokens.size { :bracketed(form) } else { :refused(model.at) }
+  if model.at == model.tokens.size {
+    :forms(form, model.output.join(" "))
+  } else {
+    :refused(model.at)
+  }
 }
 
 // The model is a parser of another kind, which climbs priorities by recursion and has no stack. It
-// gives the bracketed form, or fails with `at` on the token that it can't take.
-type Model { tokens: List<Token>, priorities: Priorities, at: Int = 0 }
+// gives the bracketed form, or fails with `at` on the token that it can't take. It writes the
+// postfix form as it goes, and builds no tree.
+type Model { tokens: List<Token>, priorities: Priorities, at: Int = 0, output: List<Text> = [] }
 type Refused {}
 
 fn Model.eat(edit self, kind: Kind) -> Bool {
@@ -26,6 +31,7 @@ fn Model.expression(edit self, lowest: Int) -> Text fails Refused {
       and @priorities.level(operator) >= lowest {
     @at += 1
     text = "({text} {operator.symbol} {@right_of(operator)})"
+    @output.push(operator.symbol)
   }
 
   text
@@ -37,8 +43,17 @@ fn Model.right_of(edit self, operator: Operator) -> Text fails Refused {
 }
 
 fn Model.operand(edit self) -> Text fails Refused {
-  if @eat(:number) or @eat(:name) { return @tokens[@at - 1].text }
-  if @eat(:operator(:subtract)) { return "(-{@right_of(:negate)})" }
+  if @eat(:number) or @eat(:name) {
+    @output.push(@tokens[@at - 1].text)
+    return @tokens[@at - 1].text
+  }
+
+  if @eat(:operator(:subtract)) {
+    negated = @right_of(:negate)
+    @output.push("neg")
+    return "(-{negated})"
+  }
+
   if @eat(:call) { return @rest_of_call() }
   if not @eat(:open) { fail Refused {} }
   inner = @expression(0)
@@ -48,10 +63,14 @@ fn Model.operand(edit self) -> Text fails Refused {
 
 fn Model.rest_of_call(edit self) -> Text fails Refused {
   start = copy @tokens[@at - 1].text
-  if @eat(:close) { return "{start})" }
-  var arguments: List<Text> = [@expression(0)]
-  while @eat(:comma) { arguments.push(@expression(0)) }
-  if not @eat(:close) { fail Refused {} }
+  var arguments = List<Text>()
+  if not @eat(:close) {
+    arguments.push(@expression(0))
+    while @eat(:comma) { arguments.push(@expression(0)) }
+    if not @eat(:close) { fail Refused {} }
+  }
+
+  @output.push(start.replace("(", ":{arguments.size}"))
   "{start}{arguments.join(", ")})"
 }
 

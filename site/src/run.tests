@@ -75,7 +75,7 @@ test "malformed input stops at the offending token" {
 fn expect_same_as_model(text: Str, priorities: Priorities) {
   expected = model_reading(text, priorities)
   match parse(scan(text), priorities).outcome {
-    :parsed(tree) => expect expected == :bracketed(tree.bracketed(scan(text)))
+    :parsed(tree) => expect expected == :forms(tree.bracketed(scan(text)), tree.postfix(scan(text)))
     :stopped(at, _) => expect expected == :refused(at)
   }
 }

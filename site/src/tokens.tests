@@ -27,6 +27,23 @@ test "what can't be read is kept as a token" {
   expect kinds("1.2.3 . $ 🌳 π") == [:bad_number, :bad_number, :unknown, :unknown, :name]
 }
 
+// The model parser uses `scan` too, so it wouldn't notice a token that's cut in the wrong place.
+const samples: List<Token> = [
+  Token { kind: :number, text: "12" },
+  Token { kind: :number, text: "3.5e-20" },
+  Token { kind: :name, text: "e" },
+  Token { kind: :name, text: "_x2" },
+  Token { kind: :call, text: "log10(" },
+  Token { kind: :bad_number, text: "1.2." },
+  Token { kind: :close, text: ")" },
+]
+
+test "an operand is cut the same on either side of any operator, with or without blanks" {
+  (left, right) = (each(samples), each(samples))
+  (symbol, blank) = (each("+", "-", "*", "**", "/", "%", "^", ","), each("", " "))
+  expect scan([left.text[..], symbol, right.text].join(blank)) == [left, scan(symbol)[0], right]
+}
+
 test "nothing but blanks is lost, and nothing is repeated" (text: Text) {
   var kept = ""
   for character in text.chars { kept.add(unicode.trim("{character}")) }
