@@ -1,3 +1,5 @@
+import ./model { Growth, grown }
+import ./onlooker { expect_words_to_match_the_picture }
 import ./priorities { Preset }
 import ./tokens { scan }
 
@@ -26,4 +28,27 @@ test "each change is compared with the table just before it" {
   lesson.go_to(7)
   lesson.change_table(Preset.leftward.priorities().moved(:add, 7))
   expect lesson.differing_step is none and lesson.step == 7
+}
+
+// Every frame copies every tree, so these are kept to a few dozen tokens.
+type FewGrowths = List<Growth> where it.size <= 10
+
+test "each step's words name what moved in its picture" (
+  growths: FewGrowths,
+  priorities: Priorities,
+) {
+  expect_words_to_match_the_picture(Lesson(scan(grown(growths)), priorities))
+}
+
+test "a What if changes the tree, and jumps no further than the step that offered it" (
+  growths: FewGrowths,
+  priorities: Priorities,
+) {
+  start = Lesson(scan(grown(growths)), priorities)
+  for step, frame in start.frames {
+    (waiting, incoming) = frame.contest() else continue
+    var lesson = copy start
+    lesson.change_table(priorities.overturned(waiting, incoming))
+    expect 0 < lesson.step <= step and lesson.run.outcome != start.run.outcome
+  }
 }
