@@ -1,15 +1,25 @@
 import ./priorities { Operator, Priorities }
+import ./run { Run }
 import ./tokens { Kind, Token, scan }
+import ./yard { Problem }
 
-pub type Reading = forms(bracketed: Text, postfix: Text) | refused(at: Int)
+pub type Reading = forms(bracketed: Text, postfix: Text) | refused(at: Int, problem: Problem)
+
+// What the real parser made of an expression, to set beside the model's reading.
+pub fn reading_of(run: Run) -> Reading {
+  match run.outcome {
+    :parsed(tree) => :forms(tree.bracketed(run.tokens), tree.postfix(run.tokens))
+    :stopped(at, problem) => :refused(at, problem)
+  }
+}
 
 pub fn model_reading(text: Str, priorities: Priorities) -> Reading {
   var model = Model { tokens: scan(text), priorities }
-  form = model.expression(0) catch _ { return :refused(model.at) }
+  form = model.expression(0) catch refused { return :refused(model.at, refused.problem) }
   if model.at == model.tokens.size {
     :forms(form, model.output.join(" "))
   } else {
-    :refused(model.at)
+    :refused(model.at, model.after_value(none).problem)
   }
 }
 
@@ -17,7 +27,20 @@ pub fn model_reading(text: Str, priorities: Priorities) -> Reading {
 // gives the bracketed form, or fails with `at` on the token that it can't take. It writes the
 // postfix form as it goes, and builds no tree.
 type Model { tokens: List<Token>, priorities: Priorities, at: Int = 0, output: List<Text> = [] }
-type Refused {}
+type Refused { problem: Problem }
+
+// Says why what's next can't follow a whole value, inside the bracket at `opened` if there is one.
+fn Model.after_value(self, opened: Size?) -> Refused {
+  Refused {
+    problem: match @tokens.get(@at)?.kind {
+      some(:bad_number | :unknown) => :unreadable
+      some(:comma) => :stray_comma
+      some(:close) => :unopened
+      some(_) => :missing_operator
+      none => :unclosed(opened else panic("an expression may end here"))
+    },
+  }
+}
 
 fn Model.eat(edit self, kind: Kind) -> Bool {
   is_next = @tokens.get(@at)?.kind == kind
@@ -55,19 +78,25 @@ fn Model.operand(edit self) -> Text fails Refused {
   }
 
   if @eat(:call) { return @rest_of_call() }
-  if not @eat(:open) { fail Refused {} }
+  if @tokens.get(@at)?.kind is some(:bad_number | :unknown) {
+    fail Refused { problem: :unreadable }
+  }
+
+  opened = @at
+  if not @eat(:open) { fail Refused { problem: :missing_value } }
   inner = @expression(0)
-  if not @eat(:close) { fail Refused {} }
+  if not @eat(:close) { fail @after_value(opened) }
   inner
 }
 
 fn Model.rest_of_call(edit self) -> Text fails Refused {
-  start = copy @tokens[@at - 1].text
+  opened = @at - 1
+  start = copy @tokens[opened].text
   var arguments = List<Text>()
   if not @eat(:close) {
     arguments.push(@expression(0))
     while @eat(:comma) { arguments.push(@expression(0)) }
-    if not @eat(:close) { fail Refused {} }
+    if not @eat(:close) { fail @after_value(opened) }
   }
 
   @output.push(start.replace("(", ":{arguments.size}"))

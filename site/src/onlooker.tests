@@ -68,7 +68,10 @@ fn ruling(waiting: Operator, incoming: Operator, is_popped: Bool, priorities: Pr
     "`{winner.symbol}` ties with `{loser.symbol}` on level {other}, which groups to the {side}."
   }
 
-  if is_popped { return "{cause} So the waiting `{waiting.symbol}` goes first." }
+  if is_popped {
+    return "{cause} So the waiting `{waiting.symbol}` goes first."
+  }
+
   "{cause} So the new `{incoming.symbol}` goes on top, and will leave first."
 }
 

@@ -1,4 +1,4 @@
-import ./model { Growth, grown, model_reading }
+import ./model { Growth, grown, model_reading, reading_of }
 import ./priorities { Preset }
 import ./tokens { scan }
 
@@ -73,11 +73,7 @@ test "malformed input stops at the offending token" {
 }
 
 fn expect_same_as_model(text: Str, priorities: Priorities) {
-  expected = model_reading(text, priorities)
-  match parse(scan(text), priorities).outcome {
-    :parsed(tree) => expect expected == :forms(tree.bracketed(scan(text)), tree.postfix(scan(text)))
-    :stopped(at, _) => expect expected == :refused(at)
-  }
+  expect reading_of(parse(scan(text), priorities)) == model_reading(text, priorities)
 }
 
 test "any expression under any table gets the model's tree" (
