@@ -124,6 +124,15 @@ test "an empty field and an overlong one each get a sentence, and an example rec
   ]
 }
 
+test "the limit on an expression counts characters, and not bytes" {
+  set_time_limit(120s)
+  tab = open_tab("/?expression=")
+  tab.paste("Expression", "π".repeat(300))
+  expect tab.is_visible("Step 0 of 2")
+  tab.paste("Expression", "π")
+  expect tab.has_text(css(".empty"), "Keep it to 300 characters.")
+}
+
 test "the widest and the deepest expressions that fit are drawn whole" {
   set_time_limit(120s)
   tab = open_tab("/")
@@ -156,7 +165,7 @@ test "a link with a damaged table gets the standard one" {
   expect tab.texts(css(".presets [aria-pressed=true]")) == ["Maths"]
 }
 
-// The other tests of the parser run its native build, and this one runs the browser's.
+// The model runs natively, and the page as JavaScript.
 test "the page reads an expression as the model does, under shuffled tables" {
   set_time_limit(240s)
   text = "1 ^ -2 * 3 - 4 - f(-5 % 6 + 7, 8) / (9 + a) ^ b ^ c"

@@ -6,6 +6,28 @@ test "the standard table is the one from school" {
   expect standard.goes_first(:negate, :multiply) and not standard.goes_first(:negate, :power)
 }
 
+// Lists the levels that are in use, from the loosest.
+fn ladder(preset: Preset) -> List<Text> {
+  var rungs = List<Text>()
+  for level in 1..=top_level {
+    operators = Operator.all.filter(operator => preset.priorities().level(operator) == level)
+    symbols = operators.map(operator => operator.symbol).join(" ")
+    if symbols != "" {
+      rungs.push("{symbols} {preset.priorities().grouping(level).name}")
+    }
+  }
+
+  rungs
+}
+
+// The claims and the model both read a table through `level` and `grouping`, as the parser does.
+test ladder {
+  :standard    => ["+ - left", "* / % left", "neg left", "^ right"]
+  :spreadsheet => ["+ - left", "* / % left", "^ left", "neg left"]
+  :leftward    => ["+ - * / % ^ left", "neg left"]
+  :rightward   => ["+ - * / % ^ neg right"]
+}
+
 test "a spreadsheet negates before it raises, and groups powers to the left" {
   sheet = Preset.spreadsheet.priorities()
   expect sheet.goes_first(:negate, :power) and sheet.goes_first(:power, :power)

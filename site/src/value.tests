@@ -9,6 +9,7 @@ fn value_of(text: Str) -> Text {
 
 expect value_of("1 + 2 * 3 ^ 2 - abs(-4) / (7 - 5)") == "17"
 expect value_of("-7 % 3") == "2"
+expect value_of("7 % -3") == "-2"
 expect value_of(".5 + 5. + 1e2") == "105.5"
 expect value_of("-0") == "0"
 expect value_of("2 / 3") == "≈ 0.666667"
