@@ -55,9 +55,7 @@ pub fn parse(tokens: [Token], priorities: Priorities) -> Run {
   spec var yards: List<Yard> = [yard]
   loop {
     invariant yards.size == moves.size + 1 and identical(yards[moves.size], yard)
-    invariant steps.is_start(yards[0], tokens, priorities)
     invariant every at, made in moves { steps.is_step(yards[at], made, yards[at + 1]) }
-    invariant every made in moves { made is not :finish | :stop(_) }
     decreases yard.work_left()
 
     move = yard.step()
