@@ -4,8 +4,8 @@ A web page that parses arithmetic by the shunting-yard method, one move at a tim
 table of priorities decides the shape of the tree. It has no server. It's written in Stet, whose
 pages are experimental, and it has only been tried in Chromium.
 
-    stet run --watch    # serves the page, and needs Node 22.15 or later
-    stet test           # the page tests need Chromium
+    stet run --watch      # serves the page, and needs Node 22.15 or later
+    stet test --scripts   # the page tests need Chromium
     stet prove
 
 ## Using it
@@ -20,31 +20,54 @@ pages are experimental, and it has only been tried in Chromium.
 
 ## The rules that it keeps
 
-These are proved for every list of tokens and every table. The claims are in `yard.stet` and
-`run.stet`, and their terms are in `rules/`, all under `site/src`.
+These are proved for every list of tokens and every table. Each names the files that have its claims,
+whose terms are in `rules/`, all under `site/src`.
 
-1. **Every number, name, function and operator of a valid expression is in the tree exactly once,**
-   in the order that it was typed. At every step, each one that has been read is on the stack or in
-   a tree.
+1. **Every number, name, function and operator of a valid expression is in the tree exactly once.**
+   Read from left to right, the tree spells out just what was typed, with the same brackets and
+   commas. At every step, each number, name, function and operator is in just one place: the input,
+   the stack or a tree. (`run.stet`, `frames.stet`)
 2. **An operator leaves the stack only as the table and the brackets dictate.** It leaves just when
    it's on top, has its operands, and meets a comma, a closing bracket, the end, or an operator that
-   binds more loosely or ties with it on a level that groups left. In the finished tree, no
-   unbracketed operator is placed against the table.
+   binds more loosely or ties with it on a level that groups left. In the finished tree, no operator
+   is placed against the table, except by a bracket that was typed. (`yard.stet`, `run.stet`)
 3. **Malformed input stops at the first offending token,** with the kind of mistake that the grammar
-   in `rules/grammar.stet` finds there. All other input gives a tree. A parse always ends, and never
-   panics.
+   in `rules/grammar.stet` finds there. All other input gives a tree. Scanning and parsing always
+   end, and never panic. (`run.stet`, `tokens.stet`)
+4. **The steps on the page are the parse's own.** There's a frame for the start and one for each
+   move, with the input, the stack and the trees as they then were. Each move names the token, the
+   operator, the rival and the number of arguments that it really dealt with. Its frame marks those
+   tokens, and has that move's heading and reason, which are never empty. (`yard.stet`,
+   `frames.stet`, `reasons.stet`)
+5. **A change to the table jumps to the first step that differs.** There one table pops an operator,
+   and the other pushes its rival. If no step differs, the step stays as it was, and for a valid
+   expression that happens just when the tree is unchanged. Whatever a handler does, the step is one
+   of the frames. (`lesson.stet`, `difference.stet`)
+6. **An edit to the table does what it says.** Moving an operator doesn't change how any two others
+   compare, regrouping a level changes nothing else, and a "What if" table reverses the choice between
+   its two operators. (`priorities.stet`)
 
-It's also proved that the search of two lists of moves finds the first place where they disagree,
-and that a "What if" table reverses the choice between its two operators.
+### Where the proofs stop
 
-These are only tested:
+They begin with tokens and end with frames. These are only tested:
 
-- Cutting the text into tokens.
-- That the tree's brackets and arguments are the ones that were typed, and that the grammar is the
-  usual one. Trees and stopping places are compared with those of a recursive parser, on generated
-  expressions and tables.
-- The wording of the reasons, the two written forms, the value and the links.
-- All that's drawn, and the controls, including the jump to the step that differs.
+- **Where the text is cut into tokens,** by examples, and by losing no character of generated text.
+- **That the grammar is the usual one, and the bracketed and postfix forms.** Both forms, and the
+  place and kind of each mistake, are compared with a recursive parser's (`model.tests`). That's done
+  for generated expressions and tables, and for every expression of up to seven tokens of eight kinds,
+  as far as its first mistake (`short.tests`).
+- **The words.** Headings, the reasons that cite the table, the `neg` labels and the postfix so far are
+  compared with what moved between two frames (`onlooker.tests`). Most other reasons have examples.
+- **The value, the ready-made tables and the links,** mostly by examples.
+- **All that's drawn, and what each control calls,** in Chromium. That the page's tokens are those of
+  the text in its field is checked after each event of those tests.
+- **That making frames and drawing them never panics.** Indexes and the depth of recursion are checked
+  at run time there, and the widest and deepest expressions that fit are tested. Rules 4 and 5, and the
+  last sentence of rule 1, are about the calls that return.
+- **That the page's JavaScript does what the source says.** No proof covers the compiler, which has a
+  fault that's described below. `site/test/javascript.sh` runs the short expressions and the tests of
+  the words as JavaScript. `session.tests` compares the page with the native build at every kind of
+  move and of mistake, and over 48 changes of table.
 
 ## Where the brief was silent
 
@@ -53,7 +76,8 @@ These are only tested:
 - Grouping belongs to a level, so operators that tie can't disagree. An operator that's moved to an
   empty level keeps its grouping.
 - A function's name and its bracket are one token. Any name can be called, with any number of
-  arguments. Postfix gives that number, as in `max:2`.
+  arguments. Postfix gives that number, as in `max:2`. It writes a minus sign and a name that's
+  spelled `neg` alike.
 - A bracket that's never closed stops the parse at the end of the input, and both are marked.
 - Values are floating-point, and `%` takes the sign of its divisor. They know `pi`, `e`, `abs`, `sqrt`,
   `min`, `max`, `pow`, `floor`, `ceil`, `exp`, `ln`, `sin`, `cos` and `tan`. Other names parse, and
