@@ -23,3 +23,16 @@ expect value_of(each("1 / 0", "1 % 0")) == "None, since it divides by zero."
 expect value_of(each("sqrt(-1)", "9 ^ 9 ^ 9", "1e999")).ends_with("undefined or too large.")
 expect value_of("inf + 1") == "None, since inf is unknown."
 expect value_of("sqrt(1, 2)") == "None, since this page knows no sqrt with 2 arguments."
+
+test value_of {
+  "3 ^ 40 % 10"           => "1"
+  "2 ^ 53 + 1 - 2 ^ 53"   => "1"
+  "floor(0.29 * 100)"     => "29"
+  "0.1 + 0.2 - 0.3"       => "0"
+  "1 % 0.1"               => "0"
+  "1 / 3000"              => "≈ 0.0003333333333333333"
+  "exp(-1000)"            => "≈ 0"
+  "sin(pi)"               => "≈ 1.2246467991473532e-16"
+  "1 / (0.1 + 0.2 - 0.3)" => "None, since it divides by zero."
+  "1 / 1e-400"            => "None, since part of it is undefined or too large."
+}
