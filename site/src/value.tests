@@ -1,3 +1,4 @@
+import unicode
 import ./priorities { Preset }
 import ./run { parse }
 import ./tokens { scan }
@@ -35,4 +36,40 @@ test value_of {
   "sin(pi)"               => "≈ 1.2246467991473532e-16"
   "1 / (0.1 + 0.2 - 0.3)" => "None, since it divides by zero."
   "1 / 1e-400"            => "None, since part of it is undefined or too large."
+}
+
+// A whole part and three decimal places, which the page can show in full.
+data Short { whole: u16, thousandths: u8 }
+
+fn Short.typed(self) -> Text {
+  places = unicode.split_suffix_where(@thousandths.zero_pad(3), digit => digit == '0').0
+  if places == "" { "{@whole}" } else { "{@whole}.{places}" }
+}
+
+test "arithmetic that undoes itself gives just what it began with" (
+  start: Short,
+  digits: u32,
+  exponent: i8,
+) {
+  (x, y) = (start.typed(), "{Int(digits) + 1}e{exponent / 4}")
+  undone = each(
+    "{x} + {y} - {y}",
+    "-({y} - {x}) + {y}",
+    "{x} / -{y} * -{y}",
+    "{x} * {y} ^ 3 * pow(-{y}, -2) / {y}",
+    "({x} - ceil({y}) * ({x} + {y})) % ({x} + {y})",
+    "sqrt(({x} + {y}) ^ 2) - abs(-{y})",
+    "max({y}, {x} + {y}, -1) - min({x} + {y}, {y})",
+    "floor({x} * 1000 + {y} / ({y} + 1)) / 1000",
+    "ceil({x} * 1000 - {y} / ({y} + 1)) / 1000",
+  )
+  expect value_of(undone) == x
+}
+
+test "a value that no digits could show in full is marked, however near it comes" (
+  start: Short,
+  exponent: i8,
+) {
+  endless = each("1 / 3", "sqrt(2)", "2 ^ 0.5", "pi", "e", "ln(2)", "exp(1)", "sin(1)", "max(0, e)")
+  expect value_of("{start.typed()} + {endless} * 1e{exponent}").starts_with("≈ ")
 }
