@@ -79,9 +79,12 @@ They begin with tokens and end with frames. These are only tested:
   arguments. Postfix gives that number, as in `max:2`. It writes a minus sign and a name that's
   spelled `neg` alike.
 - A bracket that's never closed stops the parse at the end of the input, and both are marked.
-- Values are floating-point, and `%` takes the sign of its divisor. They know `pi`, `e`, `abs`, `sqrt`,
-  `min`, `max`, `pow`, `floor`, `ceil`, `exp`, `ln`, `sin`, `cos` and `tan`. Other names parse, and
-  have no value.
+- Values know `pi`, `e`, `abs`, `sqrt`, `min`, `max`, `pow`, `floor`, `ceil`, `exp`, `ln`, `sin`, `cos`
+  and `tan`. Other names parse, and have no value. `%` takes the sign of its divisor.
+- A value with no ≈ is exact. Values are fractions of up to about 300 digits. They fall back to
+  floating point beyond that, and at `pi`, `e`, `exp`, `ln`, `sin`, `cos`, `tan`, a `sqrt` that doesn't
+  come out, or an exponent that isn't a whole number within ±1000. Rounding can then build up, so
+  `tan(pi / 2)` is ≈ a huge number.
 - An expression can have up to 300 characters.
 
 ## Stet's parts

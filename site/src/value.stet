@@ -1,77 +1,107 @@
 // Works out what a tree comes to, which is the plainest way to see that its shape matters.
+import ./fraction { Fraction }
 import ./priorities { Operator }
 import ./tokens { Token }
 import ./tree { Tree }
 
-// From 2^53 on, a float can't hold every whole number.
-const first_inexact_integer = 9007199254740992.0
-
 type NoValue { why: Text }
 
-// Gives the number, or says why there isn't one.
-pub fn describe(tree: Tree, tokens: [Token]) -> Text {
-  exact = evaluate(tree, tokens) catch failure { return "None, since {failure.why}." }
-  if exact == 0.0 { return "0" }
-  rounded = if 0.001 <= exact.abs() < 1e9 { exact.round_to(6) } else { exact }
-  printed = "{rounded}"
-  digits = printed.strip_suffix(".0") else printed
-  if rounded == exact and exact.abs() < first_inexact_integer { digits } else { "≈ {digits}" }
+// `exact` is none once anything that went into the value has been rounded.
+type Value { near: F64, exact: Fraction? }
+
+// The estimate is only used if there's no exact answer.
+fn Value.new(estimate: F64, exact: Fraction? = none) -> Value {
+  near = exact?.to_float() else estimate
+  if not near.is_finite() { fail NoValue { why: "part of it is undefined or too large" } }
+  Value { near, exact }
 }
 
-fn evaluate(tree: Tree, tokens: [Token]) -> F64 fails NoValue {
-  value = match tree {
+// Gives the number, or says why there isn't one. It has a ≈ unless it's known to be just right.
+pub fn describe(tree: Tree, tokens: [Token]) -> Text {
+  value = evaluate(tree, tokens) catch failure { return "None, since {failure.why}." }
+  digits = digits_of(value.near)
+  if value.exact is some(exact) and Fraction.read(digits) == exact { digits } else { "≈ {digits}" }
+}
+
+fn digits_of(number: F64) -> Text {
+  if number == 0.0 { return "0" }
+  printed = "{if 0.001 <= number.abs() < 1e9 { number.round_to(6) } else { number }}"
+  printed.strip_suffix(".0") else printed
+}
+
+fn evaluate(tree: Tree, tokens: [Token]) -> Value fails NoValue {
+  match tree {
     :leaf(at) => leaf_value(tokens[at])
-    :negation(_, operand) => -evaluate(operand, tokens)
+    :negation(_, operand) => {
+      inner = evaluate(operand, tokens)
+      Value(-inner.near, inner.exact?.negated())
+    }
     :binary(_, operator, left, right) =>
       combine(operator, evaluate(left, tokens), evaluate(right, tokens))
     :call(at, arguments) =>
       apply(tokens[at].name(), arguments.map(argument => evaluate(argument, tokens)))
     :group(_, inner) => evaluate(inner, tokens)
   }
-
-  if not value.is_finite() { fail NoValue { why: "part of it is undefined or too large" } }
-  value
 }
 
-fn leaf_value(token: Token) -> F64 {
-  if token.kind == :number { return token.text.to_float() else F64.infinity() }
+fn leaf_value(token: Token) -> Value {
+  if token.kind == :number {
+    return Value(token.text.to_float() else F64.infinity(), Fraction.read(token.text))
+  }
+
   match token.text {
-    "pi" | "π" => 3.141592653589793
-    "e" => 2.718281828459045
+    "pi" | "π" => Value(3.141592653589793)
+    "e" => Value(2.718281828459045)
     else => fail NoValue { why: "{token.text} is unknown" }
   }
 }
 
-fn combine(operator: Operator, left: F64, right: F64) -> F64 {
+fn combine(operator: Operator, left: Value, right: Value) -> Value {
+  (x, y) = (left.near, right.near)
   match operator {
-    :divide | :remainder if right == 0.0 => fail NoValue { why: "it divides by zero" }
-    :add => left + right
-    :subtract => left - right
-    :multiply => left * right
-    :divide => left / right
-    :remainder => left.floor_mod(right)
-    :power => left.pow(right)
+    :divide | :remainder if y == 0.0 and right.exact is not none => fail NoValue {
+      why: "it divides by zero",
+    }
+    :add => Value(x + y, exactly(left, right, (a, b) => a.plus(b)))
+    :subtract => Value(x - y, exactly(left, right, (a, b) => a.minus(b)))
+    :multiply => Value(x * y, exactly(left, right, (a, b) => a.times(b)))
+    :divide => Value(x / y, exactly(left, right, (a, b) => a.over(b)))
+    :remainder => Value(x.floor_mod(y), exactly(left, right, (a, b) => a.floor_mod(b)))
+    :power => Value(x.pow(y), exactly(left, right, (a, b) => a.raised(try b.to_int())))
     :negate => panic("a minus sign has only one operand")
   }
 }
 
-fn apply(name: Str, arguments: [F64]) -> F64 {
-  found: F64? = match (name, arguments) {
-    ("min", _) => arguments.min()
-    ("max", _) => arguments.max()
-    ("abs", [x]) => x.abs()
-    ("sqrt", [x]) => x.sqrt()
-    ("floor", [x]) => x.floor()
-    ("ceil", [x]) => x.ceil()
-    ("exp", [x]) => x.exp()
-    ("ln", [x]) => x.ln()
-    ("sin", [x]) => x.sin()
-    ("cos", [x]) => x.cos()
-    ("tan", [x]) => x.tan()
-    ("pow", [x, y]) => x.pow(y)
-    else => none
-  }
+fn exactly(left: Value, right: Value, operation: fn(Fraction, Fraction) -> Fraction?) -> Fraction? {
+  operation(try left.exact, try right.exact)
+}
 
-  count = arguments.size.with_noun("argument", "arguments")
-  found else fail NoValue { why: "this page knows no {name} with {count}" }
+fn apply(name: Str, arguments: [Value]) -> Value fails NoValue {
+  match (name, arguments) {
+    ("min" | "max", [x]) => x
+    ("min", [x, ..]) => lesser(x, apply(name, arguments[1..]))
+    ("max", [x, ..]) => greater(x, apply(name, arguments[1..]))
+    ("abs", [x]) => Value(x.near.abs(), x.exact?.abs())
+    ("sqrt", [x]) => Value(x.near.sqrt(), x.exact?.sqrt())
+    ("floor", [x]) => Value(x.near.floor(), x.exact?.floor())
+    ("ceil", [x]) => Value(x.near.ceil(), x.exact?.ceil())
+    ("exp", [x]) => Value(x.near.exp())
+    ("ln", [x]) => Value(x.near.ln())
+    ("sin", [x]) => Value(x.near.sin())
+    ("cos", [x]) => Value(x.near.cos())
+    ("tan", [x]) => Value(x.near.tan())
+    ("pow", [x, y]) => combine(:power, x, y)
+    else => {
+      count = arguments.size.with_noun("argument", "arguments")
+      fail NoValue { why: "this page knows no {name} with {count}" }
+    }
+  }
+}
+
+fn lesser(x: Value, y: Value) -> Value {
+  Value(min(x.near, y.near), exactly(x, y, (a, b) => if a.is_below(b) { a } else { b }))
+}
+
+fn greater(x: Value, y: Value) -> Value {
+  Value(max(x.near, y.near), exactly(x, y, (a, b) => if a.is_below(b) { b } else { a }))
 }

@@ -19,7 +19,10 @@ expect value_of("2 ^ 40") == "1099511627776"
 expect value_of("2 ^ 53 + 1").starts_with("≈")
 expect value_of("max(1, 9, 3) - min(4, 2) + sqrt(16) * pow(2, 3)") == "39"
 expect value_of("floor(2.5) * 10 + ceil(2.5)") == "23"
-expect value_of("sin(pi / 2) + 2 * cos(0) + tan(0) + 4 * ln(e) + 8 * exp(0)") == "15"
+expect value_of("sin(pi / 2) + 2 * cos(0) + tan(0) + 4 * ln(e) + 8 * exp(0)") == "≈ 15"
+expect value_of("max(1, pi) - min(e, 4) / abs(-pi) % 0.5 + floor(e) ^ ceil(e)") == "≈ 10.776337"
+expect value_of("1.0001 ^ 1000") == "≈ 1.105165"
+expect value_of(each("1 / sin(0)", "1 % sin(0)", "0 ^ -1")).ends_with("undefined or too large.")
 expect value_of(each("1 / 0", "1 % 0")) == "None, since it divides by zero."
 expect value_of(each("sqrt(-1)", "9 ^ 9 ^ 9", "1e999")).ends_with("undefined or too large.")
 expect value_of("inf + 1") == "None, since inf is unknown."
