@@ -93,3 +93,8 @@ test "a damaged expression stops where the model does" (
   words[Int(place) % words.size] = each("", "(", ")", ",", "-", "*", "1", "h(", "$")
   expect_same_as_model(words.join(" "), priorities)
 }
+
+test "postfix tells a minus sign from a name that's spelled neg" {
+  expect postfix("-a + neg") == "a neg 'neg' +"
+  expect postfix("a + -neg") == "a 'neg' neg +"
+}
