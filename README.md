@@ -76,8 +76,8 @@ They begin with tokens and end with frames. These are only tested:
 - Grouping belongs to a level, so operators that tie can't disagree. An operator that's moved to an
   empty level keeps its grouping.
 - A function's name and its bracket are one token. Any name can be called, with any number of
-  arguments. Postfix gives that number, as in `max:2`. It writes a minus sign and a name that's
-  spelled `neg` alike.
+  arguments. Postfix gives that number, as in `max:2`. It writes a minus sign as `neg`, and a name
+  that's spelled that way as `'neg'`.
 - A bracket that's never closed stops the parse at the end of the input, and both are marked.
 - Values know `pi`, `e`, `abs`, `sqrt`, `min`, `max`, `pow`, `floor`, `ceil`, `exp`, `ln`, `sin`, `cos`
   and `tan`. Other names parse, and have no value. `%` takes the sign of its divisor.

@@ -41,9 +41,11 @@ pub fn Tree.bracketed(self, tokens: [Token]) -> Text {
 }
 
 // Postfix has no brackets to tell how many operands something takes. So a minus sign is written
-// "neg", and a function has its number of arguments, as in "max:2".
+// "neg", and a function has its number of arguments, as in "max:2". A name is put in quotes if it
+// would pass for a minus sign.
 pub fn Tree.postfix(self, tokens: [Token]) -> Text {
   match self {
+    :leaf(at) if tokens[at].text == Operator.negate.symbol => "'{tokens[at].text}'"
     :leaf(at) => tokens[at].text
     :negation(_, operand) => "{operand.postfix(tokens)} {Operator.negate.symbol}"
     :binary(_, operator, left, right) =>
