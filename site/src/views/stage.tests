@@ -49,3 +49,24 @@ test "the stack is drawn with its newest entry on top, and the rival is marked" 
   expect middle(tab, "^").0 == middle(tab, "+").0 and middle(tab, "+").0 < middle(tab, "1").0
   expect tab.texts(css(".subject")) == ["^"] and tab.texts(css(".rival")) == ["*"]
 }
+
+test "functions with long names don't cover each other in the tree" {
+  set_time_limit(120s)
+  tab = open_tab("/?expression=")
+  tab.set_reduced_motion(true)
+  tab.paste("Expression", "преобразование(1) + преобразование(2) * 3 - 4 / 5")
+  tab.click("Last step")
+  boxes = tab.bounding_boxes(css(".function .body"))
+  expect boxes.size == 2 and not boxes[0].overlaps(boxes[1])
+}
+
+test "a long token keeps its end, where an exponent or a bracket is" {
+  set_time_limit(120s)
+  tab = open_tab("/?expression=")
+  tab.paste(
+    "Expression",
+    "6.62607015123e-34 * celsius_to_kelvin(temperature_max - temperature_min)",
+  )
+  expect tab.texts(css(".token:is(.value, .function)"))
+    == ["6.62607…23e-34", "celsius…elvin(", "tempera…re_max", "tempera…re_min"]
+}
