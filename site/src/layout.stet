@@ -46,12 +46,11 @@ pub fn Route.point(self, place: Place) -> Point {
   }
 }
 
+// A long label loses its middle, since its end may be an exponent or a call's bracket.
 pub fn shortened(label: Str) -> Text {
-  if label.char_count() <= longest_label {
-    label
-  } else {
-    "{label.first_bytes(longest_label - 1)}…"
-  }
+  if unicode.display_width(label) <= longest_label { return label }
+  half = longest_label / 2
+  unicode.truncate(label, half, ellipsis: "") + unicode.truncate_start(label, half)
 }
 
 pub fn width_of(label: Str) -> Int {
@@ -61,7 +60,9 @@ pub fn width_of(label: Str) -> Int {
 // The layout is `room` wide, unless its trees need more.
 pub fn arrange(tokens: [Token], labels: [Text], frames: [Frame], room: Int) -> Layout {
   trees = frames[frames.size - 1].trees
-  widths = labels.map(label => width_of(label))
+
+  // A call is drawn without its bracket in a tree, and may be wider there if less of it is cut.
+  widths = List.filled_by(tokens.size, at => max(width_of(labels[at]), width_of(tokens[at].name())))
   stacked = frames.filter_map(frame => widths[try frame.stack.last()])
   stack_width = max(stacked.max() else 0, 48) + 2 * margin
   least_width = stack_width + row_width(trees, widths, least_gap) + margin

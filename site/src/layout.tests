@@ -10,7 +10,11 @@ test "no token covers another or leaves the picture, at any step" (priorities: P
 
 test "a name of any length and alphabet has room, and keeps both its ends" {
   name = each("", "a") + each("w", "ж", "漢", "𝑥").repeat(each(1..20))
-  expect_tokens_to_have_room("{name}() + {name}(1) * {name}", Preset.standard.priorities(), 300)
+  expect_tokens_to_have_room(
+    "{name}() + {name}() - {name}(1) * {name}",
+    Preset.standard.priorities(),
+    300,
+  )
 
   label = "abc{name}xyz("
   expect shortened(label).starts_with("abc") and shortened(label).ends_with("xyz(")
