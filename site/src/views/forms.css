@@ -5,7 +5,3 @@ dl { display: grid; grid-template-columns: auto minmax(0, 1fr); align-items: bas
 dt { color: var(--muted-foreground); }
 dd { margin: 0; font-family: var(--code-font); font-variant-ligatures: none; overflow-wrap: anywhere; }
 .outcome dd { font-size: 1.1rem; }
-
-.depth-0 { color: var(--value-ink); }
-.depth-1 { color: light-dark(#b85c00, #ffd084); }
-.depth-2 { color: var(--function-ink); }

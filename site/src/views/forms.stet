@@ -1,6 +1,7 @@
 import ../session
 import ../tree { Tree }
 import ../value { describe }
+import ./formula { Bracketed, Formula }
 
 // What the parse has come to. The postfix form grows with the trees, and the rest wait for the end.
 pub view Outcome() {
@@ -26,7 +27,7 @@ pub view Forms(tree: Tree) {
     <dt>"Bracketed"</dt>
     <dd><Bracketed text={tree.bracketed(session.tokens)}/></dd>
     <dt>"Postfix"</dt>
-    <dd>{tree.postfix(session.tokens)}</dd>
+    <dd><Formula text={tree.postfix(session.tokens)}/></dd>
     <dt>"Value"</dt>
     <dd>{describe(tree, session.tokens)}</dd>
   </dl>
@@ -36,29 +37,7 @@ view SoFar() {
   <dl>
     <dt>"Postfix so far"</dt>
     <dd>
-      if session.frame.postfix.is_empty() { "…" } else { {session.frame.postfix} }
+      if session.frame.postfix.is_empty() { "…" } else { <Formula text={session.frame.postfix}/> }
     </dd>
   </dl>
-}
-
-// The two brackets of a pair have the same color.
-view Bracketed(text: Str) {
-  for index, (character, depth) in nesting(text) key index {
-    if character is '(' | ')' {
-      <b class="depth-{depth % 3}">"{character}"</b>
-    } else {
-      "{character}"
-    }
-  }
-}
-
-fn nesting(text: Str) -> List<(Char, Int)> {
-  var found = List<(Char, Int)>(), depth = 0
-  for character in text.chars {
-    if character == ')' { depth -= 1 }
-    found.push((character, depth))
-    if character == '(' { depth += 1 }
-  }
-
-  found
 }

@@ -13,9 +13,8 @@ test "brackets stay in order round names that are written from right to left" {
 
 test "every row of tokens is drawn from left to right, in any alphabet" {
   set_time_limit(120s)
-  tab = open_tab("/?expression=")
-  tab.resize(1400, 900)
   for name in ["\u{5d0}\u{5d1}", "\u{633}", "x"] {
+    tab = open_tab("/?expression=")
     tab.type("Expression", "{name}-{name}(1)/2")
     tab.click("Left to right")
     tab.click(css("summary"))
@@ -27,8 +26,6 @@ test "every row of tokens is drawn from left to right, in any alphabet" {
       expect_left_to_right(tab, ".version + .version dd:nth-of-type({row})")
       expect_left_to_right(tab, "tr:has([aria-label='Go to step 4']) :nth-child({row} of .tokens)")
     }
-
-    tab.type("Expression", "")
   }
 }
 

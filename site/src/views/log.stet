@@ -2,6 +2,7 @@
 import fields
 import extra/data_table { column }
 import ../session
+import ./formula { Formula }
 import ./player { show_step }
 import ./prose { Prose }
 
@@ -39,7 +40,7 @@ pub view StepLog() {
           "{line.step}"
         </button>
         "action" => <Prose text={line.action}/>
-        else => "{@table.cell_text(line, field)}"
+        else => <Formula text={@table.cell_text(line, field)}/>
       }
     }
   </data_table.Table>
