@@ -70,3 +70,16 @@ test "a long token keeps its end, where an exponent or a bracket is" {
   expect tab.texts(css(".token:is(.value, .function)"))
     == ["6.62607…23e-34", "celsius…elvin(", "tempera…re_max", "tempera…re_min"]
 }
+
+test "the widest tree can be zoomed to its full size on a phone, and stays in sight" {
+  set_time_limit(120s)
+  tab = open_tab("/?expression=")
+  tab.set_reduced_motion(true)
+  tab.resize(360, 740)
+  tab.paste("Expression", "f(1{",1".repeat(148)})")
+  tab.click("Last step")
+  while tab.is_enabled("Zoom in") { tab.click("Zoom in") }
+  frame = tab.bounding_box(css("#stage"))
+  seen = tab.bounding_boxes(css(".in-tree .body")).filter(box => box.overlaps(frame))
+  expect seen.any(box => box.height >= F64(token_height))
+}
