@@ -71,12 +71,15 @@ test "a long token keeps its end, where an exponent or a bracket is" {
     == ["6.62607…23e-34", "celsius…elvin(", "tempera…re_max", "tempera…re_min"]
 }
 
-test "the widest tree can be zoomed to its full size on a phone, and stays in sight" {
+test "a wide tree can be zoomed to its full size on any screen, and stays in sight" {
   set_time_limit(120s)
   tab = open_tab("/?expression=")
   tab.set_reduced_motion(true)
-  tab.resize(360, 740)
-  tab.paste("Expression", "f(1{",1".repeat(148)})")
+  tab.resize(each(360, 700, 1280), 740)
+  tab.paste(
+    "Expression",
+    each("f(1{",1".repeat(148)})", "f(1{",1".repeat(40)})", "1{"+1".repeat(149)}"),
+  )
   tab.click("Last step")
   while tab.is_enabled("Zoom in") { tab.click("Zoom in") }
   frame = tab.bounding_box(css("#stage"))
