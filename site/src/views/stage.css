@@ -1,6 +1,6 @@
 svg { display: block; width: 100%; user-select: none; }
-/* This keeps the zoom buttons off the leaves. */
-.shrunk svg { padding-bottom: 2.75rem; }
+/* The padding keeps the zoom buttons off the leaves. It's even, since they zoom toward the middle. */
+.shrunk svg { min-height: 20rem; padding-block: 2.75rem; }
 text {
   font: 600 16px var(--code-font);
   font-variant-ligatures: none;

@@ -26,9 +26,9 @@ pub view Stage() {
   }
 
   <div id="stage" key={session.text}>
-    // A picture that has to shrink by more than a quarter can be zoomed.
+    // A picture that has to shrink by more than a quarter can be zoomed, at least to its full size.
     if @plan.width * 3 > @room * 4 {
-      <Zoomable class="shrunk" label="The yard">
+      <Zoomable class="shrunk" label="The yard" most={F64(@plan.width.ceil_div(@room))}>
         <Picture plan={@plan} frame={session.frame}/>
       </Zoomable>
     } else {
