@@ -85,3 +85,21 @@ test "a step that the table decided offers the opposite rule" {
   tab.click("Last step")
   expect tab.texts(css("#outcome dd")) == ["(((8 - 3) - 2) * 2)", "8 3 - 2 - 2 *", "6"]
 }
+
+test "a reload keeps a table that was changed while the expression was too long" {
+  set_time_limit(120s)
+  tab = open_tab("/?expression=7")
+  tab.paste("Expression", "1".repeat(301))
+  tab.click("Level 2 groups left")
+  wait(1s)
+  tab.reload()
+  expect tab.is_visible("Level 2 groups right") and tab.value("Expression") == "7"
+}
+
+test "a table that's replaced while the field is empty can be switched back" {
+  set_time_limit(120s)
+  tab = open_tab("/?expression=&table=1234567rrrrrrr")
+  tab.click("Maths")
+  tab.click("Switch back")
+  expect tab.is_visible("Level 1 groups right")
+}
