@@ -103,3 +103,24 @@ test "a table that's replaced while the field is empty can be switched back" {
   tab.click("Switch back")
   expect tab.is_visible("Level 1 groups right")
 }
+
+test "whatever is in the field, each edit to the table can be undone and outlasts a reload" {
+  set_time_limit(120s)
+  tab = open_tab("/?expression=")
+  tab.paste("Expression", each(" ", "1 + 2 * 3", "1 + $", "1".repeat(301)))
+  before = tab.texts(css(".rung"))
+  match each("choose", "regroup", "drag") {
+    "choose" => tab.click("Right to left")
+    "regroup" => tab.click("Level 2 groups left")
+    else => tab.drag(css(".rung b", text: "+"), css("[aria-label='Level 7']"))
+  }
+
+  wait(1s)
+  after = tab.texts(css(".rung"))
+  tab.click("Switch back")
+  expect tab.texts(css(".rung")) == before and before != after
+  tab.click("Switch back")
+  wait(1s)
+  tab.reload()
+  expect tab.texts(css(".rung")) == after
+}
