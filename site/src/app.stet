@@ -60,7 +60,7 @@ view Page() {
     </div>
     <aside class="lane">
       <Ladder/>
-      if not session.tokens.is_empty() { <Comparison/> }
+      <Comparison/>
     </aside>
     <Tooltips/>
     <toasts.ToastList/>

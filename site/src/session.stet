@@ -17,7 +17,7 @@ pub table Speed | label: Str | pause: Duration {
   fast          | "Fast"     | 600ms
 }
 
-pub var text: Text = router.query("expression") else first_expression
+pub var text: Text = linked_expression()
 
 var lesson = Lesson(
   tokens_of(@text),
@@ -85,11 +85,13 @@ task play {
   @is_playing = false
 }
 
+// Text that's too long might not fit in an address, so that keeps the expression that it had.
 pub fn update_address() {
-  if not @is_too_long {
-    router.replace("?expression={@text}&table={link.write_table(@priorities)}")
-  }
+  expression = if @is_too_long { linked_expression() } else { @text }
+  router.replace("?expression={expression}&table={link.write_table(@priorities)}")
 }
+
+fn linked_expression() -> Text { router.query("expression") else first_expression }
 
 // Browsers limit how often an address may change, so this waits for a pause in the typing.
 task keep_address {

@@ -18,6 +18,8 @@ pub view Comparison() {
       </h2>
       <Side title="Before" frame={record(earlier)[step]} outcome={earlier.outcome}/>
       <Side title="Now" frame={session.frames[step]} outcome={session.run.outcome}/>
+    } else if session.tokens.is_empty() {
+      <h2>"No steps to compare"</h2>
     } else {
       <h2>"No difference"</h2>
       <p class="muted">"This expression takes the same steps as it did before that change."</p>

@@ -108,7 +108,8 @@ test "whatever is in the field, each edit to the table can be undone and outlast
   set_time_limit(120s)
   tab = open_tab("/?expression=")
   tab.paste("Expression", each(" ", "1 + 2 * 3", "1 + $", "1".repeat(301)))
-  before = tab.texts(css(".rung"))
+  shown = css(".rung :is(.level, b, .grouping)")
+  before = tab.texts(shown)
   match each("choose", "regroup", "drag") {
     "choose" => tab.click("Right to left")
     "regroup" => tab.click("Level 2 groups left")
@@ -116,11 +117,11 @@ test "whatever is in the field, each edit to the table can be undone and outlast
   }
 
   wait(1s)
-  after = tab.texts(css(".rung"))
+  after = tab.texts(shown)
   tab.click("Switch back")
-  expect tab.texts(css(".rung")) == before and before != after
+  expect tab.texts(shown) == before and before != after
   tab.click("Switch back")
   wait(1s)
   tab.reload()
-  expect tab.texts(css(".rung")) == after
+  expect tab.texts(shown) == after
 }
