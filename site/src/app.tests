@@ -199,3 +199,8 @@ test "random use doesn't break the page" {
   set_time_limit(240s)
   open_tab("/").run_random_steps(60)
 }
+
+test "a link's line break is a space in the field, as it is to the parser" {
+  set_time_limit(120s)
+  expect open_tab("/?expression=1%0A2").value("Expression") == "1 2"
+}
