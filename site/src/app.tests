@@ -3,6 +3,7 @@ import test_tabs { css, open_tab, wait }
 import ./link { write_table }
 import ./model { model_reading }
 import ./priorities { Operator, Preset, top_level }
+import ./tokens { scan }
 
 with test_tabs
 
@@ -203,4 +204,15 @@ test "random use doesn't break the page" {
 test "a link's line break is a space in the field, as it is to the parser" {
   set_time_limit(120s)
   expect open_tab("/?expression=1%0A2").value("Expression") == "1 2"
+}
+
+test "whatever blank or control character a link holds, the tokens are those of the field" {
+  set_time_limit(120s)
+  var escaped = "0%C2%85a%C2%A0b%E2%80%A8c%E2%80%A9d%EF%BB%BFe%7Ff"
+  for code in 0..=32 { escaped.add("%{code.hex(2)}{code}") }
+  tab = open_tab("/?expression={escaped}")
+  expect tab.texts(css(".token.value"))
+    == scan(tab.value("Expression"))
+      .filter(token => token.kind is :number | :name)
+      .map(token => token.text)
 }
