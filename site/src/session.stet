@@ -91,7 +91,10 @@ pub fn update_address() {
   router.replace("?expression={expression}&table={link.write_table(@priorities)}")
 }
 
-fn linked_expression() -> Text { router.query("expression") else first_expression }
+// The field would drop a line break, and so run together two tokens that the parser keeps apart.
+fn linked_expression() -> Text {
+  (router.query("expression") else first_expression).replace("\n", " ").replace("\r", " ")
+}
 
 // Browsers limit how often an address may change, so this waits for a pause in the typing.
 task keep_address {
