@@ -45,3 +45,7 @@ test "each kind of mistake has its reason" {
   expect said("[1]").starts_with("Stop at [: This isn't a number")
   expect said("`").starts_with("Stop at the backtick:")
 }
+
+test "an offender that can't be seen is named" {
+  expect said("1 +\u{200b} 2").starts_with("Stop at the non-printing character U+200B:")
+}
