@@ -1,3 +1,4 @@
+import unicode
 import ./priorities { Preset }
 import ./tokens { scan }
 
@@ -48,4 +49,18 @@ test "each kind of mistake has its reason" {
 
 test "an offender that can't be seen is named" {
   expect said("1 +\u{200b} 2").starts_with("Stop at the non-printing character U+200B:")
+}
+
+test "every control or format character is skipped as a blank, or named by its code" {
+  for code in 0..0x20000 {
+    character = Char.of(code) else continue
+    if unicode.category(character).label is not "Cc" | "Cf" { continue }
+    heading = if scan("{character}").is_empty() {
+      "Finish"
+    } else {
+      "Stop at the non-printing character U+{code.hex(4).upper_ascii()}"
+    }
+
+    expect said("1 +{character} 2").starts_with("{heading}:")
+  }
 }
