@@ -1,4 +1,5 @@
 // Puts each move into words. Tokens stand between backticks, which the page draws as code.
+import unicode
 import ./priorities { Operator, Priorities }
 import ./yard { Move, Problem, Yard }
 
@@ -112,5 +113,10 @@ fn next_token(yard: Yard) -> Text { token(yard, yard.position) }
 
 fn token(yard: Yard, at: Int) -> Text {
   found = yard.tokens.get(at) else return "the end"
+  if found.text.char_list() is [character]
+      and (unicode.is_default_ignorable(character) or not unicode.is_printable(character)) {
+    return "the non-printing character U+{Int(character).hex(4).upper_ascii()}"
+  }
+
   if found.text == "`" { "the backtick" } else { "`{found.text}`" }
 }
