@@ -43,9 +43,10 @@ whose terms are in `rules/`, all under `site/src`.
    and the other pushes its rival. If no step differs, the step stays as it was, and for a valid
    expression that happens just when the tree is unchanged. Whatever a handler does, the step is one
    of the frames. (`lesson.stet`, `difference.stet`)
-6. **An edit to the table does what it says.** Moving an operator doesn't change how any two others
-   compare, regrouping a level changes nothing else, and a "What if" table reverses the choice between
-   its two operators. (`priorities.stet`)
+6. **An edit to the table does what it says.** Moving an operator moves no other, and regroups no
+   level that's in use. Regrouping a level changes nothing else. A "What if" table reverses the choice
+   between its two operators, just by swapping their levels or regrouping the one that they share.
+   (`priorities.stet`)
 
 ### Where the proofs stop
 

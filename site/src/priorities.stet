@@ -68,6 +68,8 @@ fn Priorities.with_grouping(self, level: Level, grouping: Grouping) -> Prioritie
 // An operator that's moved to an empty level goes on grouping as it did.
 pub fn Priorities.moved(self, operator: Operator, level: Level) -> Priorities {
   claim result.level(operator) == level
+  claim every other: Operator { other == operator or result.level(other) == @level(other) }
+  claim every used in @levels { result.grouping(used) == @grouping(used) }
 
   // The harm would be to change how two other operators compare.
   claim every left: Operator {
@@ -108,6 +110,18 @@ pub fn Priorities.goes_first(self, left: Operator, right: Operator) -> Bool {
 // A table like this one, in which the other of the two operators would win.
 pub fn Priorities.overturned(self, left: Operator, right: Operator) -> Priorities {
   claim result.goes_first(left, right) != @goes_first(left, right)
+
+  // It does just what its button says: the two swap levels, or the one that they share is
+  // regrouped.
+  claim result.level(left) == @level(right) and result.level(right) == @level(left)
+  claim every other: Operator {
+    other == left or other == right or result.level(other) == @level(other)
+  }
+
+  claim every level: Level {
+    (result.grouping(level) != @grouping(level))
+      == (level == @level(left) and level == @level(right))
+  }
 
   if @level(left) == @level(right) { return @regrouped(@level(left)) }
   @with_level(left, @level(right)).with_level(right, @level(left))
