@@ -29,8 +29,8 @@ whose terms are in `rules/`, all under `site/src`.
    the stack or a tree. (`run.stet`, `frames.stet`)
 2. **An operator leaves the stack only as the table and the brackets dictate.** It leaves just when
    it's on top, has its operands, and meets a comma, a closing bracket, the end, or an operator that
-   binds more loosely or ties with it on a level that groups left. In the finished tree, no operator
-   is placed against the table, except by a bracket that was typed. (`yard.stet`, `run.stet`)
+   binds more loosely or ties with it on a level that groups left. In the finished tree, whatever
+   stands between two operators goes to the one that the table picks. (`yard.stet`, `run.stet`)
 3. **Malformed input stops at the first offending token,** with the kind of mistake that the grammar
    in `rules/grammar.stet` finds there. All other input gives a tree. Scanning and parsing always
    end, and never panic. (`run.stet`, `tokens.stet`)

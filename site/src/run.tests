@@ -49,6 +49,12 @@ test "another table gives another tree" {
   expect bracketed("(1 * 2) + 3", :rightward) == "((1 * 2) + 3)"
 }
 
+test "a minus sign that binds loosely carries its whole operand under a tighter operator" {
+  tokens = scan("2 * -3 + 4")
+  run = parse(tokens, Preset.standard.priorities().moved(:negate, 1))
+  expect reading_of(run) == :forms("(2 * (-(3 + 4)))", "2 3 4 + neg *")
+}
+
 test "postfix tells a sign from a subtraction, and counts arguments" {
   expect postfix("3 + 4 * 2 / (1 - 5) ^ 2 ^ 3") == "3 4 2 * 1 5 - 2 3 ^ ^ / +"
   expect postfix("-a - b") == "a neg b -"

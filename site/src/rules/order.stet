@@ -23,8 +23,9 @@ pub spec fn must_leave(
   }
 }
 
-// The harm would be a tree that contradicts the table, such as one with an unbracketed + under a *
-// that binds tighter. This says that there's no such place, without any mention of a stack.
+// The harm would be a tree that contradicts the table, such as one with an unbracketed + just under
+// a * that binds tighter. This says that there's no such place, without any mention of a stack. A
+// minus sign has no value on its left to contest, so it may be under any operator that it follows.
 pub spec fn obeys(tree: Tree, priorities: Priorities) -> Bool {
   match tree {
     :leaf(_) => true
