@@ -8,6 +8,19 @@ pages are experimental, and it has only been tried in Chromium.
     stet test --scripts   # the page tests need Chromium
     stet prove
 
+## Open questions for the owner
+
+- **Should "What if they swapped levels?" swap the groupings too?** It leaves them with the levels, so
+  swapping `*` and `^` in `8 * 4 * 2 ^ 2` makes `*` group right, and the page jumps to that earlier
+  step. Swapping the whole levels would avoid this, but would move `/` and `%` as well.
+- **Should a loose minus sign reach past a tighter operator?** With `neg` lowest, `2 * -3 + 4` is
+  `2 * -(3 + 4)`, as the textbook method has it. It could end where the `*` would, as `(2 * -3) + 4`.
+- **Should more be kept?** An example replaces the typed expression for good, and **Switch back**
+  remembers one table, until the next typing. A reload loses the last 400 ms of edits, and text that's
+  over the limit. The browser's history and storage could keep these.
+- **Should names take combining marks?** A name is letters, `_` and digits, so `x̄` and most Hindi words
+  stop at their first mark.
+
 ## Using it
 
 - Type an expression or pick an example. Press **Play**, or step with ← and →. Each token travels
@@ -56,10 +69,12 @@ They begin with tokens and end with frames. These are only tested:
 - **That the grammar is the usual one, and the bracketed and postfix forms.** Both forms, and the
   place and kind of each mistake, are compared with a recursive parser's (`model.tests`). That's done
   for generated expressions and tables, and for every expression of up to seven tokens of eight kinds,
-  as far as its first mistake (`short.tests`).
+  as far as its first mistake (`short.tests`). Generated postfix forms are also followed back to their
+  trees (`tree.tests`).
 - **The words.** Headings, the reasons that cite the table, the `neg` labels and the postfix so far are
   compared with what moved between two frames (`onlooker.tests`). Most other reasons have examples.
-- **The value, the ready-made tables and the links,** mostly by examples.
+- **The value and its ≈,** by examples, and by arithmetic that undoes itself on generated numbers.
+- **The ready-made tables and the links,** mostly by examples.
 - **All that's drawn, and what each control calls,** in Chromium. That the page's tokens are those of
   the text in its field is checked after each event of those tests.
 - **That making frames and drawing them never panics.** Indexes and the depth of recursion are checked
@@ -86,7 +101,9 @@ They begin with tokens and end with frames. These are only tested:
   floating point beyond that, and at `pi`, `e`, `exp`, `ln`, `sin`, `cos`, `tan`, a `sqrt` that doesn't
   come out, or an exponent that isn't a whole number within ±1000. Rounding can then build up, so
   `tan(pi / 2)` is ≈ a huge number.
-- An expression can have up to 300 characters.
+- An expression can have up to 300 characters. In the picture, a token that's over 14 columns wide loses
+  its middle.
+- Tokens are drawn from left to right in any alphabet. Only the field follows the browser's order.
 
 ## Stet's parts
 
