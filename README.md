@@ -8,19 +8,6 @@ pages are experimental, and it has only been tried in Chromium.
     stet test --scripts   # the page tests need Chromium
     stet prove
 
-## Open questions for the owner
-
-- **Should "What if they swapped levels?" swap the groupings too?** It leaves them with the levels, so
-  swapping `*` and `^` in `8 * 4 * 2 ^ 2` makes `*` group right, and the page jumps to that earlier
-  step. Swapping the whole levels would avoid this, but would move `/` and `%` as well.
-- **Should a loose minus sign reach past a tighter operator?** With `neg` lowest, `2 * -3 + 4` is
-  `2 * -(3 + 4)`, as the textbook method has it. It could end where the `*` would, as `(2 * -3) + 4`.
-- **Should more be kept?** An example replaces the typed expression for good, and **Switch back**
-  remembers one table, until the next typing. A reload loses the last 400 ms of edits, and text that's
-  over the limit. The browser's history and storage could keep these.
-- **Should names take combining marks?** A name is letters, `_` and digits, so `x̄` and most Hindi words
-  stop at their first mark.
-
 ## Using it
 
 - Type an expression or pick an example. Press **Play**, or step with ← and →. Each token travels
@@ -85,12 +72,16 @@ They begin with tokens and end with frames. These are only tested:
   the words as JavaScript. `session.tests` compares the page with the native build at every kind of
   move and of mistake, and over 48 changes of table.
 
-## Where the brief was silent
+## Other rules and limits
 
 - The operators are `+ - * / % ^` and the minus sign, `neg`, which has its own place in the table.
   `**`, `×`, `÷` and `−` are read too. There's no unary plus, and `2x` needs its `*`.
 - Grouping belongs to a level, so operators that tie can't disagree. An operator that's moved to an
   empty level keeps its grouping.
+- A loose minus sign reaches past a tighter operator, as in the textbook. With `neg` lowest,
+  `2 * -3 + 4` is `2 * -(3 + 4)`.
+- A name is letters, `_` and digits. It takes no combining marks, so `x̄` and most Hindi words stop at
+  their first mark.
 - A function's name and its bracket are one token. Any name can be called, with any number of
   arguments. Postfix gives that number, as in `max:2`. It writes a minus sign as `neg`, and a name
   that's spelled that way as `'neg'`.
@@ -104,6 +95,9 @@ They begin with tokens and end with frames. These are only tested:
 - An expression can have up to 300 characters. In the picture, a token that's over 14 columns wide loses
   its middle.
 - Tokens are drawn from left to right in any alphabet. Only the field follows the browser's order.
+- Only the expression and the table are kept, in the address. An example replaces the typed expression
+  for good, and **Switch back** remembers one table, until the next typing. A reload loses the last
+  400 ms of edits, and text that's over the limit.
 
 ## Stet's parts
 
