@@ -52,3 +52,17 @@ test "a What if changes the tree, and jumps no further than the step that offere
     expect 0 < lesson.step <= step and lesson.run.outcome != start.run.outcome
   }
 }
+
+// Takes the What if at step 7, and gives the step that it jumps to and the new bracketed form.
+fn after_what_if(text: Str) -> (Int, Text) {
+  var lesson = lesson_on(text)
+  (waiting, incoming) = lesson.frames[7].contest() else panic("the table decides step 7")
+  lesson.change_table(lesson.run.priorities.overturned(waiting, incoming))
+  :parsed(tree) = lesson.run.outcome else panic("the expression is well formed")
+  (lesson.step, tree.bracketed(lesson.run.tokens))
+}
+
+test after_what_if {
+  "8 / 4 / 2 ^ 2" => (7, "(((8 / 4) / 2) ^ 2)")
+  "1 - 2 + 3 * 4" => (7, "(((1 - 2) + 3) * 4)")
+}
