@@ -111,6 +111,17 @@ pub fn Priorities.goes_first(self, left: Operator, right: Operator) -> Bool {
 pub fn Priorities.overturned(self, left: Operator, right: Operator) -> Priorities {
   claim result.goes_first(left, right) != @goes_first(left, right)
 
+  // The harm would be to make or break a tie, or for a swap to change how an operator groups.
+  claim every one: Operator {
+    every other: Operator {
+      (result.level(one) == result.level(other)) == (@level(one) == @level(other))
+    }
+  }
+
+  claim if @level(left) != @level(right) {
+    every one: Operator { result.grouping(result.level(one)) == @grouping(@level(one)) }
+  }
+
   // It does just what its button says: the two swap levels, or the one that they share is
   // regrouped.
   claim result.level(left) == @level(right) and result.level(right) == @level(left)
