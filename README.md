@@ -15,6 +15,8 @@ pages are experimental, and it has only been tried in Chromium.
 - Drag an operator to another level, change which way a level groups, or pick a ready-made table.
   The page jumps to the first step that differs, and shows the old and new readings together. If no
   step differs, it says so. A step that the table decided has a **What if…** button that reverses it.
+  That swaps the two levels, each with all its operators and its grouping, or regroups a tie's level.
+  The first step that differs can be an earlier one.
 - The last step gives the fully bracketed form, the postfix form and the value.
 - **Copy link** shares the expression and the table.
 
@@ -45,8 +47,8 @@ whose terms are in `rules/`, all under `site/src`.
    of the frames. (`lesson.stet`, `difference.stet`)
 6. **An edit to the table does what it says.** Moving an operator moves no other, and regroups no
    level that's in use. Regrouping a level changes nothing else. A "What if" table reverses the choice
-   between its two operators, just by swapping their levels or regrouping the one that they share.
-   (`priorities.stet`)
+   between its two operators, just by swapping their two levels whole or regrouping the one that they
+   share. After a swap, operators that tied still tie, and each groups as it did. (`priorities.stet`)
 
 ### Where the proofs stop
 

@@ -122,18 +122,29 @@ pub fn Priorities.overturned(self, left: Operator, right: Operator) -> Prioritie
     every one: Operator { result.grouping(result.level(one)) == @grouping(@level(one)) }
   }
 
-  // It does just what its button says: the two swap levels, or the one that they share is
+  // It does just what its button says: their two levels swap whole, or the one that they share is
   // regrouped.
-  claim result.level(left) == @level(right) and result.level(right) == @level(left)
-  claim every other: Operator {
-    other == left or other == right or result.level(other) == @level(other)
+  claim every one: Operator {
+    result.level(one) == if @level(one) == @level(left) {
+      @level(right)
+    } else if @level(one) == @level(right) {
+      @level(left)
+    } else {
+      @level(one)
+    }
   }
 
   claim every level: Level {
-    (result.grouping(level) != @grouping(level))
-      == (level == @level(left) and level == @level(right))
+    level == @level(left) or level == @level(right) or result.grouping(level) == @grouping(level)
   }
 
-  if @level(left) == @level(right) { return @regrouped(@level(left)) }
-  @with_level(left, @level(right)).with_level(right, @level(left))
+  (first, second) = (@level(left), @level(right))
+  if first == second { return @regrouped(first) }
+
+  var swapped = @with_grouping(first, @grouping(second)).with_grouping(second, @grouping(first))
+  for edit level in swapped.levels {
+    if level == first { level = second } else if level == second { level = first }
+  }
+
+  swapped
 }

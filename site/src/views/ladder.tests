@@ -1,4 +1,4 @@
-import test_tabs { css, open_tab, wait }
+import test_tabs { BrowserTab, css, open_tab, wait }
 
 with test_tabs
 
@@ -80,10 +80,42 @@ test "a step that the table decided offers the opposite rule" {
   tab.click("Next")
   expect tab.count(css(".what-if")) == 0
   tab.click("Next")
-  tab.click("What if they swapped levels?")
-  expect tab.is_visible("Step 4 of 11")
+  tab.click("What if their levels swapped?")
+  expect tab.is_visible("Step 6 of 11")
   tab.click("Last step")
-  expect tab.texts(css("#outcome dd")) == ["(((8 - 3) - 2) * 2)", "8 3 - 2 - 2 *", "6"]
+  expect tab.texts(css("#outcome dd")) == ["((8 - (3 - 2)) * 2)", "8 3 2 - - 2 *", "14"]
+}
+
+test "levels swap with their groupings, and a second press swaps them back" {
+  set_time_limit(120s)
+  tab = open_tab("/")
+  tab.type("Expression", "8 / 4 / 2 ^ 2")
+  tab.type("Step", "7")
+  tab.click("What if their levels swapped?")
+  expect rungs(tab) == "6 * / % left 5 neg left 4 ^ right 2 + - left"
+  expect tab.texts(css("#comparison h2")) == ["First difference: step 7"]
+  tab.click("Last step")
+  expect tab.texts(css("#outcome dd")) == ["(((8 / 4) / 2) ^ 2)", "8 4 / 2 / 2 ^", "1"]
+
+  tab.type("Step", "7")
+  tab.click("What if their levels swapped?")
+  expect tab.texts(css(".presets [aria-pressed=true]")) == ["Maths"]
+}
+
+test "operators that tie swap together" {
+  set_time_limit(120s)
+  tab = open_tab("/")
+  tab.type("Expression", "1 - 2 + 3 * 4")
+  tab.type("Step", "7")
+  tab.click("What if their levels swapped?")
+  expect rungs(tab) == "6 ^ right 5 neg left 4 + - left 2 * / % left"
+  expect tab.texts(css("#comparison h2")) == ["First difference: step 7"]
+  tab.click("Last step")
+  expect tab.texts(css("#outcome dd")) == ["(((1 - 2) + 3) * 4)", "1 2 - 3 + 4 *", "8"]
+}
+
+fn rungs(tab: BrowserTab) -> Text {
+  tab.texts(css(".rung:not(.vacant) :is(.level, b, .grouping)")).join(" ")
 }
 
 test "a reload keeps a table that was changed while the expression was too long" {

@@ -85,7 +85,7 @@ view WhatIf(waiting: Operator, incoming: Operator) {
     if level == changed.level(incoming) {
       "What if they grouped {changed.grouping(level).name}?"
     } else {
-      "What if they swapped levels?"
+      "What if their levels swapped?"
     }
   </button>
 }
