@@ -64,3 +64,9 @@ test "every control or format character is skipped as a blank, or named by its c
     expect said("1 +{character} 2").starts_with("{heading}:")
   }
 }
+
+test "a function without its brackets is told that it needs them" {
+  expect said("sqrt 4", 2) == "Stop at 4: sqrt is a function, so it needs brackets: sqrt(…)."
+  expect said("2 * sin pi", 4) == "Stop at pi: sin is a function, so it needs brackets: sin(…)."
+  expect said(each("pi 2", "2 sqrt(4)")).ends_with("To multiply, write *.")
+}
