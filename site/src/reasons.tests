@@ -1,6 +1,8 @@
 import unicode
 import ./priorities { Preset }
+import ./run { parse }
 import ./tokens { scan }
+import ./value { describe }
 
 // Says what happens at a step, counted from 1. A parse that has ended repeats its last step.
 fn said(text: Str, step: Int = 99) -> Text {
@@ -69,4 +71,27 @@ test "a function without its brackets is told that it needs them" {
   expect said("sqrt 4", 2) == "Stop at 4: sqrt is a function, so it needs brackets: sqrt(…)."
   expect said("2 * sin pi", 4) == "Stop at pi: sin is a function, so it needs brackets: sin(…)."
   expect said(each("pi 2", "2 sqrt(4)")).ends_with("To multiply, write *.")
+}
+
+test "a name is told to take brackets just if calling it would give a value" {
+  for name in "abs sqrt min max pow floor ceil exp ln sin cos tan pi e x neg log Sin sqrt2".words() {
+    is_known = has_value("{name}(1)") or has_value("{name}(1, 1)")
+    for next in ["4", "x", "cos", "cos("] {
+      advice = if is_known {
+        "{name} is a function, so it needs brackets: {name}(…)."
+      } else {
+        "An operator is missing between {name} and {next}. To multiply, write *."
+      }
+
+      for start in ["", "1 + -", "max(1, "] {
+        expect said("{start}{name} {next}") == "Stop at {next}: {advice}"
+        expect said("{start}{name}(1) {next}").ends_with("To multiply, write *.")
+      }
+    }
+  }
+}
+
+fn has_value(text: Str) -> Bool {
+  :parsed(tree) = parse(scan(text), Preset.standard.priorities()).outcome else return false
+  not describe(tree, scan(text)).starts_with("None")
 }
