@@ -90,6 +90,8 @@ They begin with tokens and end with frames. These are only tested:
 - A bracket that's never closed stops the parse at the end of the input, and both are marked.
 - Values know `pi`, `e`, `abs`, `sqrt`, `min`, `max`, `pow`, `floor`, `ceil`, `exp`, `ln`, `sin`, `cos`
   and `tan`. Other names parse, and have no value. `%` takes the sign of its divisor.
+- Where an operator is missing right after the name of one of those functions, as in `sqrt 4`, the
+  reason asks for brackets.
 - A value with no ≈ is exact. Values are fractions of up to about 300 digits. They fall back to
   floating point beyond that, and at `pi`, `e`, `exp`, `ln`, `sin`, `cos`, `tan`, a `sqrt` that doesn't
   come out, or an exponent that isn't a whole number within ±1000. Rounding can then build up, so

@@ -1,6 +1,7 @@
 // Puts each move into words. Tokens stand between backticks, which the page draws as code.
 import unicode
 import ./priorities { Operator, Priorities }
+import ./value { Function }
 import ./yard { Move, Problem, Yard }
 
 // In this file, `yard` is as it was before the move.
@@ -85,7 +86,7 @@ fn complaint(problem: Problem, yard: Yard) -> Text {
     :unreadable =>
       "This isn't a number, a name, a round bracket, a comma or an operator from the table."
     :missing_value => missing_value(yard)
-    :missing_operator => "An operator is missing between {previous_token(yard)} and {next_token(yard)}. To multiply, write `*`."
+    :missing_operator => missing_operator(yard)
     :stray_comma => "A comma only belongs between a function's arguments, as in `max(1, 2)`."
     :unopened => "There's no opening bracket on the stack for it to close."
     :unclosed(at) => "{token(yard, at)} is still on the stack, and no `)` came to close it."
@@ -105,6 +106,15 @@ fn missing_value(yard: Yard) -> Text {
   }
 
   "A value has to follow {previous_token(yard)}, and {found}."
+}
+
+fn missing_operator(yard: Yard) -> Text {
+  if yard.tokens.get(yard.position - 1) is some(name)
+      and Function.from_name(name.text) is not none {
+    return "`{name.text}` is a function, so it needs brackets: `{name.text}(…)`."
+  }
+
+  "An operator is missing between {previous_token(yard)} and {next_token(yard)}. To multiply, write `*`."
 }
 
 fn previous_token(yard: Yard) -> Text { token(yard, yard.position - 1) }

@@ -52,6 +52,7 @@ test "every kind of move and of mistake is shown as it is natively" {
     "-(1 + )",
     "* 1",
     "1 + 2 x",
+    "2 * sin pi",
     "f((1 - 2, 3))",
     "1 / 2)",
     "(1 * f(2 + 3",

@@ -4,6 +4,9 @@ import ./priorities { Operator }
 import ./tokens { Token }
 import ./tree { Tree }
 
+// Any name can be called, but only these give a value.
+pub type Function = abs | sqrt | min | max | pow | floor | ceil | exp | ln | sin | cos | tan
+
 type NoValue { why: Text }
 
 // `exact` is none once anything that went into the value has been rounded.
@@ -77,20 +80,20 @@ fn exactly(left: Value, right: Value, operation: fn(Fraction, Fraction) -> Fract
 }
 
 fn apply(name: Str, arguments: [Value]) -> Value fails NoValue {
-  match (name, arguments) {
-    ("min" | "max", [x]) => x
-    ("min", [x, ..]) => lesser(x, apply(name, arguments[1..]))
-    ("max", [x, ..]) => greater(x, apply(name, arguments[1..]))
-    ("abs", [x]) => Value(x.near.abs(), x.exact?.abs())
-    ("sqrt", [x]) => Value(x.near.sqrt(), x.exact?.sqrt())
-    ("floor", [x]) => Value(x.near.floor(), x.exact?.floor())
-    ("ceil", [x]) => Value(x.near.ceil(), x.exact?.ceil())
-    ("exp", [x]) => Value(x.near.exp())
-    ("ln", [x]) => Value(x.near.ln())
-    ("sin", [x]) => Value(x.near.sin())
-    ("cos", [x]) => Value(x.near.cos())
-    ("tan", [x]) => Value(x.near.tan())
-    ("pow", [x, y]) => combine(:power, x, y)
+  match (Function.from_name(name), arguments) {
+    (some(:min | :max), [x]) => x
+    (some(:min), [x, ..]) => lesser(x, apply(name, arguments[1..]))
+    (some(:max), [x, ..]) => greater(x, apply(name, arguments[1..]))
+    (some(:abs), [x]) => Value(x.near.abs(), x.exact?.abs())
+    (some(:sqrt), [x]) => Value(x.near.sqrt(), x.exact?.sqrt())
+    (some(:floor), [x]) => Value(x.near.floor(), x.exact?.floor())
+    (some(:ceil), [x]) => Value(x.near.ceil(), x.exact?.ceil())
+    (some(:exp), [x]) => Value(x.near.exp())
+    (some(:ln), [x]) => Value(x.near.ln())
+    (some(:sin), [x]) => Value(x.near.sin())
+    (some(:cos), [x]) => Value(x.near.cos())
+    (some(:tan), [x]) => Value(x.near.tan())
+    (some(:pow), [x, y]) => combine(:power, x, y)
     else => {
       count = arguments.size.with_noun("argument", "arguments")
       fail NoValue { why: "this page knows no {name} with {count}" }
