@@ -216,3 +216,25 @@ test "whatever blank or control character a link holds, the tokens are those of 
       .filter(token => token.kind is :number | :name)
       .map(token => token.text)
 }
+
+test "an operator is as typed in the input and in a Stop, and as in the table elsewhere" {
+  set_time_limit(120s)
+  tab = open_tab("/")
+  tab.type("Expression", "2 ** 3 × 4")
+  tab.click(css("summary"))
+  expect tab.texts(css(".in-input")) == ["2", "**", "3", "×", "4"]
+  for (step, stack) in [("2", "^"), ("5", "*")] {
+    tab.type("Step", step)
+    expect tab.texts(css(".in-stack")) == [stack]
+    expect tab.texts(css(".log tr:has([aria-current]) .tokens"))[0] == stack
+  }
+
+  tab.click("Last step")
+  expect tab.texts(css(".in-tree")) == ["2", "^", "3", "*", "4"]
+  expect tab.texts(css(".spent")) == ["2", "**", "3", "×", "4"]
+
+  tab.type("Expression", "2 × × 3")
+  tab.click("Last step")
+  expect tab.texts(css(".narration :is(h2, p)"))
+    == ["Stop at ×", "A value has to follow ×, and × can't begin one."]
+}
