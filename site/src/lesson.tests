@@ -40,6 +40,15 @@ test "each step's words name what moved in its picture" (
   expect_words_to_match_the_picture(Lesson(scan(grown(growths)), priorities))
 }
 
+test "the words and the picture spell an operator alike, however it was typed" (
+  growths: FewGrowths,
+) {
+  (minus, times) = each(("−", "×"), ("–", "·"))
+  typed =
+    grown(growths).replace("-", minus).replace("*", times).replace("/", "÷").replace("^", "**")
+  expect_words_to_match_the_picture(lesson_on(typed))
+}
+
 test "a What if changes the tree, and jumps no further than the step that offered it" (
   growths: FewGrowths,
   priorities: Priorities,

@@ -82,5 +82,5 @@ fn operator_at(tokens: [Token], at: Int) -> Operator? {
 }
 
 fn label_of(tokens: [Token], at: Int) -> Text {
-  if operator_at(tokens, at) is some(:negate) { "neg" } else { tokens[at].text }
+  if operator_at(tokens, at) is some(operator) { operator.symbol } else { tokens[at].text }
 }
