@@ -77,7 +77,8 @@ They begin with tokens and end with frames. These are only tested:
 ## Other rules and limits
 
 - The operators are `+ - * / % ^` and the minus sign, `neg`, which has its own place in the table.
-  `**`, `×`, `÷` and `−` are read too. There's no unary plus, and `2x` needs its `*`.
+  `**`, `×`, `÷` and `−` are read too. They stay as typed in the input and in a Stop, and elsewhere
+  are spelled as in the table. There's no unary plus, and `2x` needs its `*`.
 - Grouping belongs to a level, so operators that tie can't disagree. An operator that's moved to an
   empty level keeps its grouping.
 - A loose minus sign reaches past a tighter operator, as in the textbook. With `neg` lowest,

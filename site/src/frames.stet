@@ -163,9 +163,13 @@ fn holds(nodes: [Node], at: Size) -> Bool {
   nodes.any(node => node.at == at or holds(node.children, at))
 }
 
-// What each token is called once it has left the input, where a minus sign becomes "neg".
+// What each token is called once it has left the input. An operator is spelled as in the table.
 pub fn token_labels(tokens: [Token], frames: [Frame]) -> List<Text> {
-  var found = tokens.map(token => token.text)
+  var found = tokens.map(token => match token.kind {
+    :operator(operator) => Text(operator.symbol)
+    else => token.text
+  })
+
   for frame in frames {
     if frame.move is some(:push_sign) { found[frame.next - 1] = Operator.negate.symbol }
   }
