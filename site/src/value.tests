@@ -76,3 +76,12 @@ test "a value that no digits could show in full is marked, however near it comes
   endless = each("1 / 3", "sqrt(2)", "2 ^ 0.5", "pi", "e", "ln(2)", "exp(1)", "sin(1)", "max(0, e)")
   expect value_of("{start.typed()} + {endless} * 1e{exponent}").starts_with("≈ ")
 }
+
+test "a whole value is written in full, up to 40 digits" {
+  expect value_of("2 ^ 63 - 1") == "9223372036854775807"
+  expect value_of("-2 ^ 64") == "-18446744073709551616"
+  expect value_of("10 ^ 40 - 1") == "9".repeat(40)
+  expect value_of("10 ^ 40") == "1e+40"
+  expect value_of("10 ^ 40 + 1") == "≈ 1e+40"
+  expect value_of("1 / 3") == "≈ 0.333333"
+}
