@@ -1,3 +1,4 @@
+import random
 import unicode
 import ./priorities { Preset }
 import ./run { parse }
@@ -84,4 +85,24 @@ test "a whole value is written in full, up to 40 digits" {
   expect value_of("10 ^ 40") == "1e+40"
   expect value_of("10 ^ 40 + 1") == "≈ 1e+40"
   expect value_of("1 / 3") == "≈ 0.333333"
+}
+
+test "a whole number of each length keeps every digit up to 40, and is marked beyond" {
+  var dice = random.new(1), digits = ""
+  for length in 1..=45 {
+    digits.add("{1 + dice.below(9)}")
+    for number in [digits, "-{digits}"] {
+      for text in [number, "{number}.0", "{number} / 7 * 7", "floor({number} + 0.5)"] {
+        if length <= 40 {
+          expect value_of(text) == number
+        } else {
+          expect value_of(text).starts_with("≈ ")
+        }
+      }
+
+      expect value_of("{number} + 1 / 3").starts_with("≈ ")
+    }
+
+    if length < 40 { expect value_of("10 ^ {length}") == "1" + "0".repeat(length) }
+  }
 }
