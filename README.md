@@ -62,7 +62,8 @@ They begin with tokens and end with frames. These are only tested:
   trees (`tree.tests`).
 - **The words.** Headings, the reasons that cite the table, the `neg` labels and the postfix so far are
   compared with what moved between two frames (`onlooker.tests`). Most other reasons have examples.
-- **The value and its ≈,** by examples, and by arithmetic that undoes itself on generated numbers.
+- **The value and its ≈,** by examples, by whole numbers of each length, and by arithmetic that undoes
+  itself on generated numbers.
 - **The ready-made tables and the links,** mostly by examples.
 - **All that's drawn, and what each control calls,** in Chromium. That the page's tokens are those of
   the text in its field is checked after each event of those tests.
@@ -93,10 +94,10 @@ They begin with tokens and end with frames. These are only tested:
   and `tan`. Other names parse, and have no value. `%` takes the sign of its divisor.
 - Where an operator is missing right after the name of one of those functions, as in `sqrt 4`, the
   reason asks for brackets.
-- A value with no ≈ is exact. Values are fractions of up to about 300 digits. They fall back to
-  floating point beyond that, and at `pi`, `e`, `exp`, `ln`, `sin`, `cos`, `tan`, a `sqrt` that doesn't
-  come out, or an exponent that isn't a whole number within ±1000. Rounding can then build up, so
-  `tan(pi / 2)` is ≈ a huge number.
+- A value with no ≈ is exact. An exact whole value of up to 40 digits is written in full.
+- Values are fractions of up to about 300 digits. They fall back to floating point beyond that, and at
+  `pi`, `e`, `exp`, `ln`, `sin`, `cos`, `tan`, a `sqrt` that doesn't come out, or an exponent that isn't
+  a whole number within ±1000. Rounding can then build up, so `tan(pi / 2)` is ≈ a huge number.
 - An expression can have up to 300 characters. In the picture, a token that's over 14 columns wide loses
   its middle.
 - Tokens are drawn from left to right in any alphabet. Only the field follows the browser's order.

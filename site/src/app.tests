@@ -196,6 +196,18 @@ test "the page fits a phone" {
   expect not tab.overflows_horizontally(css("html"))
 }
 
+test "a value of 40 digits fits a phone" {
+  set_time_limit(120s)
+  tab = open_tab("/")
+  tab.resize(390, 800)
+  tab.type("Expression", "10 ^ 40 - 1")
+  tab.click("Right to left")
+  tab.click("Maths")
+  tab.click("Last step")
+  expect tab.texts(css("dd:last-child")) == ["9".repeat(40), "1" + "0".repeat(39), "9".repeat(40)]
+  expect not tab.overflows_horizontally(css("html, dd"))
+}
+
 test "random use doesn't break the page" {
   set_time_limit(240s)
   open_tab("/").run_random_steps(60)

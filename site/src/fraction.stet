@@ -38,9 +38,11 @@ pub fn Fraction.to_float(self) -> F64 {
   @numerator.divide_to_float(@denominator) else panic("a fraction is within a float's range")
 }
 
-pub fn Fraction.to_int(self) -> Int? {
-  if @denominator.to_int() == 1 { @numerator.to_int() } else { none }
+pub fn Fraction.to_integer(self) -> Integer? {
+  if @denominator.to_int() == 1 { @numerator } else { none }
 }
+
+pub fn Fraction.to_int(self) -> Int? { (try @to_integer()).to_int() }
 
 pub fn Fraction.is_below(self, other: Fraction) -> Bool {
   @numerator.mul(other.denominator).compare(other.numerator.mul(@denominator)) < 0

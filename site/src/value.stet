@@ -4,6 +4,8 @@ import ./priorities { Operator }
 import ./tokens { Token }
 import ./tree { Tree }
 
+const most_whole_digits = 40
+
 // Any name can be called, but only these give a value.
 pub type Function = abs | sqrt | min | max | pow | floor | ceil | exp | ln | sin | cos | tan
 
@@ -22,6 +24,10 @@ fn Value.new(estimate: F64, exact: Fraction? = none) -> Value {
 // Gives the number, or says why there isn't one. It has a ≈ unless it's known to be just right.
 pub fn describe(tree: Tree, tokens: [Token]) -> Text {
   value = evaluate(tree, tokens) catch failure { return "None, since {failure.why}." }
+  if value.exact?.to_integer() is some(whole) and whole.abs().decimal().size <= most_whole_digits {
+    return whole.decimal()
+  }
+
   digits = digits_of(value.near)
   if value.exact is some(exact) and Fraction.read(digits) == exact { digits } else { "≈ {digits}" }
 }

@@ -17,7 +17,7 @@ expect value_of("-0") == "0"
 expect value_of("2 / 3") == "≈ 0.666667"
 expect value_of("1 / 10000") == "0.0001"
 expect value_of("2 ^ 40") == "1099511627776"
-expect value_of("2 ^ 53 + 1").starts_with("≈")
+expect value_of("2 ^ 53 + 1") == "9007199254740993"
 expect value_of("max(1, 9, 3) - min(4, 2) + sqrt(16) * pow(2, 3)") == "39"
 expect value_of("floor(2.5) * 10 + ceil(2.5)") == "23"
 expect value_of("sin(pi / 2) + 2 * cos(0) + tan(0) + 4 * ln(e) + 8 * exp(0)") == "≈ 15"
