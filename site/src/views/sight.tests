@@ -1,0 +1,71 @@
+// What a student can see without scrolling by hand.
+import test_tabs { BrowserTab, css, open_tab }
+
+with test_tabs
+
+table Screen | width: Int | height: Int {
+  laptop     | 1366       | 650
+  desktop    | 1280       | 800
+  phone      | 390        | 800
+}
+
+const next_token = "svg > :nth-child(1 of .in-input)"
+const top_of_stack = "svg > :nth-last-child(1 of .in-stack)"
+const moved_token = ".token.subject:not(.in-dropped)"
+
+// A token of this height, with its halo, has letters of 12 pixels.
+const readable_height = 31.4
+
+type Visit { tab: BrowserTab, screen: Screen }
+
+fn Visit.new(screen: Screen) -> Visit {
+  tab = open_tab("/")
+  tab.set_reduced_motion(true)
+  tab.resize(screen.width, screen.height)
+  Visit { tab, screen }
+}
+
+// A hover fails if the target is covered or cut off, unless it can scroll to uncover it.
+fn Visit.expect_in_sight(self, target: Str) {
+  box = @tab.bounding_box(target)
+  expect -1.0 < box.x and box.x + box.width < F64(@screen.width + 1)
+  expect -1.0 < box.y and box.y + box.height < F64(@screen.height + 1)
+  @tab.hover(target)
+  expect @tab.bounding_box(target) == box
+}
+
+fn Visit.expect_move_in_sight(self) {
+  for part in [".controls", ".narration h2", ".narration p"] { @expect_in_sight(css(part)) }
+  for token in [next_token, top_of_stack, moved_token] {
+    if @tab.count(css(token)) == 0 { continue }
+    @expect_in_sight(css(token))
+    expect @tab.bounding_box(css(token)).height >= readable_height
+  }
+}
+
+// Gives the heading, the next token, the top of the stack and the token that moved.
+fn Visit.move(self) -> List<Text> {
+  [".narration h2", next_token, top_of_stack, moved_token].map(
+    part => @tab.texts(css(part)).join("")
+  )
+}
+
+test "nine steps into the quadratic formula, the move is in sight" {
+  set_time_limit(120s)
+  visit = Visit(each(Screen.laptop, Screen.phone))
+  visit.tab.click("Quadratic formula")
+  for _ in 0..9 { visit.tab.click("Next") }
+  expect visit.move() == ["Plant 2 as a tree", "-", "^", "2"]
+  visit.expect_move_in_sight()
+}
+
+test "the first join of a long sum is in sight, and so is its root" {
+  set_time_limit(120s)
+  visit = Visit(:desktop)
+  visit.tab.type("Expression", "1+2+3+4+5+6+7+8+9+10+11+12")
+  for (step, next) in [("4", "+"), ("34", "")] {
+    visit.tab.type("Step", step)
+    expect visit.move() == ["Pop + and join two trees", next, "", "+"]
+    visit.expect_move_in_sight()
+  }
+}
