@@ -1,5 +1,5 @@
 // What a student can see without scrolling by hand.
-import test_tabs { BrowserTab, css, open_tab }
+import test_tabs { BrowserTab, css, open_tab, wait }
 
 with test_tabs
 
@@ -67,5 +67,67 @@ test "the first join of a long sum is in sight, and so is its root" {
     visit.tab.type("Step", step)
     expect visit.move() == ["Pop + and join two trees", next, "", "+"]
     visit.expect_move_in_sight()
+  }
+}
+
+// Of up to 25 tokens, these have the deepest stack, the widest tree and the longest words.
+test "every move of the most awkward expressions is in sight, on each screen" {
+  set_time_limit(240s)
+  visit = Visit(each(Screen.all))
+  expression = each(
+    "{"-".repeat(22)}(1)",
+    "a_long_function({"a_rather_long_name * ".repeat(10)}1, 2)",
+    "{"(".repeat(23)}{"w".repeat(20)} {"w".repeat(256)}",
+  )
+  visit.tab.type("Expression", "")
+  visit.tab.paste("Expression", expression)
+  while visit.tab.is_enabled("Next") {
+    visit.tab.click("Next")
+    visit.expect_move_in_sight()
+  }
+}
+
+test "each way to step brings the move into sight, from either end of the page" {
+  set_time_limit(240s)
+  visit = Visit(each(Screen.all))
+  tab = visit.tab
+  tab.click("Quadratic formula")
+  tab.click(css("summary"))
+  for distance in [-9000.0, 9000.0] {
+    for way in ["slider", "right", "left", "Last step", "Back", "Go to step 2", "p", "playing"] {
+      tab.scroll_by(css("h1"), 0.0, distance)
+      match way {
+        "slider" => tab.type("Step", "9")
+        "right" | "left" | "p" => tab.press(way)
+        "playing" => wait(2100ms)
+        else => tab.click(way)
+      }
+
+      visit.expect_move_in_sight()
+    }
+  }
+}
+
+test "Next stays under the pointer from the first step to the last" {
+  set_time_limit(120s)
+  tab = Visit(each(Screen.all)).tab
+  tab.click(each("8 - 3 - 2", "Quadratic formula"))
+  tab.hover("Next")
+  for _ in 0..31 {
+    tab.pointer_down()
+    tab.pointer_up()
+  }
+
+  expect tab.texts(css(".narration h2")) == ["Finish"]
+}
+
+test "typing never scrolls the field away" {
+  set_time_limit(120s)
+  visit = Visit(each(Screen.all))
+  visit.tab.click("Play")
+  for text in ["1+2+3+4+5+6+7+8+9", "", "-----------1"] {
+    visit.tab.type("Expression", text)
+    wait(3s)
+    visit.expect_in_sight("Expression")
   }
 }
