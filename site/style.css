@@ -42,11 +42,6 @@ details.panel { padding: 0.5rem 1rem; }
 .padded { display: grid; grid-template-columns: minmax(0, 1fr); gap: 0.6rem; padding: 1rem; }
 .padded p { margin: 0; }
 
-/* The reason stays in sight while someone scrolls down a tall tree. */
-@media (min-width: 40rem) and (min-height: 36rem) {
-  .pinned { position: sticky; top: 0; z-index: 2; background: var(--card); }
-}
-
 @media (max-width: 62rem) {
   main { grid-template-columns: minmax(0, 1fr); padding-inline: 0.75rem; }
 }

@@ -10,6 +10,7 @@ import ./views/forms { Outcome }
 import ./views/ladder { Ladder }
 import ./views/log { StepLog }
 import ./views/player { Controls, Narration }
+import ./views/sight
 import ./views/stage { Stage }
 
 type Shortcut = back | next | play
@@ -84,11 +85,11 @@ view Masthead() {
 
 view Parse() {
   <section id="parse" class="panel" aria-label="The parse">
-    <div class="pinned">
-      <Controls/>
+    <div id="player">
       <Narration/>
+      <Stage/>
+      <Controls/>
     </div>
-    <Stage/>
     <Outcome/>
   </section>
   <details class="panel">

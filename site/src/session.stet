@@ -27,6 +27,9 @@ var lesson = Lesson(
 pub var is_playing = false
 pub var speed = Speed.normal
 
+// This counts each time that the student or Play asks for a step, even the one that's showing.
+pub var steps_taken = 0
+
 // Views read these and not the whole lesson, so that a step redraws only what it changes.
 pub live is_too_long = @text.char_count() > longest_expression
 pub live run: Run = @lesson.run
@@ -61,7 +64,12 @@ pub fn change_table(changed: Priorities) {
 
 pub fn go_to(wanted: Int) {
   @is_playing = false
+  take_step(wanted)
+}
+
+fn take_step(wanted: Int) {
   @lesson.go_to(wanted)
+  @steps_taken += 1
 }
 
 // Play makes its first move at once, and starts over if the parse has ended.
@@ -79,7 +87,7 @@ task play {
 
   while not @is_at_end {
     await sleep(@speed.pause)
-    @lesson.go_to(@step + 1)
+    take_step(@step + 1)
   }
 
   @is_playing = false

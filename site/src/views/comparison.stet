@@ -4,7 +4,6 @@ import ../frames { Frame, record }
 import ../run { Outcome }
 import ../session
 import ./forms { Forms }
-import ./player { show_step }
 import ./prose { Prose }
 
 pub view Comparison() {
@@ -14,7 +13,7 @@ pub view Comparison() {
     if session.differing_step is some(step) {
       <h2>
         "First difference: "
-        <button class="link" on.click={show_step(step)}>"step {step}"</button>
+        <button class="link" on.click={session.go_to(step)}>"step {step}"</button>
       </h2>
       <Side title="Before" frame={record(earlier)[step]} outcome={earlier.outcome}/>
       <Side title="Now" frame={session.frames[step]} outcome={session.run.outcome}/>

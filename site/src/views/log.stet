@@ -3,7 +3,6 @@ import fields
 import extra/data_table { column }
 import ../session
 import ./formula { Formula }
-import ./player { show_step }
 import ./prose { Prose }
 
 data Line { step: Int, action: Text, stack: Text, postfix: Text }
@@ -35,7 +34,7 @@ pub view StepLog() {
           class="link"
           aria-label="Go to step {line.step}"
           aria-current={if line.step == session.step { "step" }}
-          on.click={show_step(line.step)}
+          on.click={session.go_to(line.step)}
         >
           "{line.step}"
         </button>

@@ -1,10 +1,15 @@
+/* They keep to the window's bottom edge, so they stay under the pointer when a step scrolls the page. */
 .controls {
+  position: sticky;
+  bottom: 0;
+  z-index: 3;
   display: flex;
   flex-wrap: wrap;
   align-items: center;
   gap: 0.4rem;
   padding: 0.6rem 1rem;
-  border-bottom: 1px solid var(--border);
+  border-top: 1px solid var(--border);
+  background: var(--card);
 }
 .play { min-width: 6rem; }
 input { flex: 1 1 6rem; width: 6rem; }
@@ -27,6 +32,11 @@ select { width: auto; }
 .what-if { flex: none; background: var(--operator-tint); color: var(--operator-ink); }
 .stopped { background: var(--destructive-soft); }
 .stopped h2 { color: var(--destructive); }
+
+/* The reason stays in sight while someone scrolls down a tall tree. */
+@media (min-width: 40rem) and (min-height: 36rem) {
+  .narration { position: sticky; top: 0; z-index: 2; }
+}
 
 @media (max-width: 40rem) {
   .narration { flex-direction: column; align-items: start; min-height: 9.75rem; padding-block: 0.75rem; }

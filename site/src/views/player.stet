@@ -4,12 +4,6 @@ import ../priorities { Operator }
 import ../session
 import ./prose { Prose }
 
-// Goes to a step from elsewhere on the page, where the yard may be out of sight.
-pub fn show_step(step: Int) {
-  session.go_to(step)
-  Window.scroll_into_view("parse")
-}
-
 pub view Controls() {
   <div class="controls">
     <button class="primary play" on.click={session.play_or_pause()}>
