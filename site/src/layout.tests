@@ -1,4 +1,5 @@
 import ./frames { record, token_labels }
+import ./model { Growth, grown }
 import ./priorities { Preset, Priorities }
 import ./run { parse }
 import ./tokens { scan }
@@ -48,6 +49,57 @@ fn expect_tokens_to_have_room(text: Str, priorities: Priorities, room: Int) {
       }
 
       drawn.push((point, reach))
+    }
+  }
+}
+
+type FewGrowths = List<Growth> where it.size <= 10
+
+test "a fitted picture shows every move, in a room of any size" (
+  growths: FewGrowths,
+  priorities: Priorities,
+  wider: u8,
+  taller: u8,
+) {
+  text = grown(growths).replace("x", each("x", "a_very_long_name", "x x"))
+  expect_moves_to_show(text, priorities, 300 + 4 * Int(wider), 240 + 2 * Int(taller))
+}
+
+test "a fitted picture shows every move of a deep stack, a tall tree and a wide one" {
+  text = each(
+    "{"-".repeat(24)}1",
+    "(".repeat(25),
+    "{"(".repeat(12)}1{")".repeat(12)}",
+    "1{"+1".repeat(12)}",
+    "1{"^1".repeat(12)}",
+    "a_very_long_function({"a_very_long_name,".repeat(11)}-1)",
+  )
+  expect_moves_to_show(text, Preset.standard.priorities(), each(300, 364, 936), each(240, 500))
+}
+
+fn expect_moves_to_show(text: Str, priorities: Priorities, room: Int, room_height: Int) {
+  tokens = scan(text)
+  frames = record(parse(tokens, priorities))
+  names = token_labels(tokens, frames)
+  layout = arrange(tokens, names, frames, room, room_height: room_height)
+  expect room <= layout.width and layout.width * 3 <= room * 4
+  expect layout.height() * room <= room_height * layout.width
+
+  for frame in frames {
+    slides = layout.slides(frame)
+    expect layout.is_cropped or slides == Route { input: Point {} }
+    if frame.next == tokens.size {
+      expect layout.pane(:input).holds(layout.end.plus(slides.input), width_of("end"))
+    }
+
+    for at, token in tokens {
+      is_in_move =
+        at == frame.next or frame.stack.last() == at or frame.subject == at or frame.rival == at
+      if layout.is_cropped and not is_in_move { continue }
+      place = frame.place_of(at)
+      middle = layout.routes[at].point(place).plus(slides.point(place))
+      label: Text = if place == :input { token.text } else { names[at] }
+      expect layout.pane(place).holds(middle, width_of(label))
     }
   }
 }
