@@ -125,13 +125,14 @@ pub fn Priorities.overturned(self, left: Operator, right: Operator) -> Prioritie
   // It does just what its button says: their two levels swap whole, or the one that they share is
   // regrouped.
   claim every one: Operator {
-    result.level(one) == if @level(one) == @level(left) {
-      @level(right)
-    } else if @level(one) == @level(right) {
-      @level(left)
-    } else {
-      @level(one)
-    }
+    result.level(one)
+      == if @level(one) == @level(left) {
+        @level(right)
+      } else if @level(one) == @level(right) {
+        @level(left)
+      } else {
+        @level(one)
+      }
   }
 
   claim every level: Level {
