@@ -12,6 +12,10 @@ pages are experimental, and it has only been tried in Chromium.
 
 - Type an expression or pick an example. Press **Play**, or step with ← and →. Each token travels
   from the input to the stack or to a tree, and each move gives its reason.
+- Each step scrolls the page as far as it takes to show the reason, the picture and the controls
+  together. Typing doesn't scroll it. The picture shrinks by up to a quarter to fit. Beyond that it's
+  cropped, and slides to show the next token, the top of the stack and the token that moved.
+  **Whole picture** shows all of it until the next step, and the finished tree is always whole.
 - Drag an operator to another level, change which way a level groups, or pick a ready-made table.
   The page jumps to the first step that differs, and shows the old and new readings together. If no
   step differs, it says so. A step that the table decided has a **What if…** button that reverses it.
@@ -67,6 +71,9 @@ They begin with tokens and end with frames. These are only tested:
 - **The ready-made tables and the links,** mostly by examples.
 - **All that's drawn, and what each control calls,** in Chromium. That the page's tokens are those of
   the text in its field is checked after each event of those tests.
+- **That each move is in sight,** uncovered and in letters of 12 pixels or more. That's tested at
+  1366x650, 1280x800 and 390x800, on awkward expressions of up to 25 tokens (`views/sight.tests`), and
+  for the layout alone on generated expressions, tables and sizes (`layout.tests`).
 - **That making frames and drawing them never panics.** Indexes and the depth of recursion are checked
   at run time there, and the widest and deepest expressions that fit are tested. Rules 4 and 5, and the
   last sentence of rule 1, are about the calls that return.

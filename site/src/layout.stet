@@ -119,6 +119,11 @@ pub fn Layout.height(self) -> Int { @ground + soil_height }
 // How tall the picture is when it's drawn `room` wide.
 pub fn Layout.height_in(self, room: Int) -> Int { (@height() * room).ceil_div(@width) }
 
+// Whether a point has slid a long way out of the picture.
+pub fn Layout.is_distant(self, point: Point) -> Bool {
+  (point.x - @width / 2).abs() > @width or (point.y - @height() / 2).abs() > @height()
+}
+
 pub fn Layout.pane(self, place: Place) -> Pane {
   // The halo of a token on the ground dips below it.
   bottom = @ground + 3

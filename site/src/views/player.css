@@ -28,6 +28,8 @@ select { width: auto; }
   background: var(--muted);
   overflow-wrap: anywhere;
 }
+/* A very long name mustn't crowd out the picture. */
+.narration h2 { max-height: 3.2lh; padding-block: 1px; overflow-y: auto; }
 .narration p { margin: 0.15rem 0 0; }
 .what-if { flex: none; background: var(--operator-tint); color: var(--operator-ink); }
 .stopped { background: var(--destructive-soft); }
@@ -39,5 +41,6 @@ select { width: auto; }
 }
 
 @media (max-width: 40rem) {
-  .narration { flex-direction: column; align-items: start; min-height: 9.75rem; padding-block: 0.75rem; }
+  .narration { flex-direction: column; align-items: start; min-height: 10.75rem; }
+  .controls { column-gap: 0.25rem; padding-inline: 0.5rem; }
 }

@@ -1,15 +1,44 @@
 // Keeps the reason, the picture and the controls in the window together.
+import browser
 import page
 import ../session
+
+// What the reason and the controls leave of the window, for the picture.
+pub var room_width = 800
+pub var room_height = 600
+
+fn measure() {
+  narration = page.rect(".narration") else return
+  controls = page.rect(".controls") else return
+  @room_width = narration.width.to_int_clamped(240, 4000)
+  @room_height =
+    (window_height() - narration.height - controls.height).floor().to_int_clamped(240, 4000)
+}
+
+// Unlike the window's own size, this doesn't change as a phone's address bar comes and goes.
+fn window_height() -> F64 { F64(document.document_element.client_height) }
+
+task watch_player { await page.watch_rect("#player", _ => measure()) }
+
+task watch_window {
+  loop {
+    await Window.wait_for(["resize"])
+    measure()
+  }
+}
 
 // Typing and changing the table don't scroll, since the student is then looking elsewhere.
 task follow_steps {
   run while session.steps_taken > 0
   restart on session.steps_taken
 
+  // A longer reason leaves less room, so the picture may have to be drawn again.
   await next_draw()
+  measure()
+  await next_draw()
+
   player = page.rect("#player") else return
-  if player.height > F64(Window.size().1) {
+  if player.height > window_height() {
     Window.scroll_to("player")
   } else {
     Window.scroll_into_view("player")

@@ -1,5 +1,5 @@
 // What a student can see without scrolling by hand.
-import test_tabs { BrowserTab, css, open_tab, wait }
+import test_tabs { BrowserTab, css, open_blank_tab, open_tab, wait }
 
 with test_tabs
 
@@ -9,8 +9,8 @@ table Screen | width: Int | height: Int {
   phone      | 390        | 800
 }
 
-const next_token = "svg > :nth-child(1 of .in-input)"
-const top_of_stack = "svg > :nth-last-child(1 of .in-stack)"
+const next_token = "svg > :nth-child(1 of :has(> .in-input)) > .token"
+const top_of_stack = "svg > :nth-last-child(1 of :has(> .in-stack)) > .token"
 const moved_token = ".token.subject:not(.in-dropped)"
 
 // A token of this height, with its halo, has letters of 12 pixels.
@@ -78,6 +78,7 @@ test "every move of the most awkward expressions is in sight, on each screen" {
     "{"-".repeat(22)}(1)",
     "a_long_function({"a_rather_long_name * ".repeat(10)}1, 2)",
     "{"(".repeat(23)}{"w".repeat(20)} {"w".repeat(256)}",
+    "1 + x {"w".repeat(294)}",
   )
   visit.tab.type("Expression", "")
   visit.tab.paste("Expression", expression)
@@ -130,4 +131,28 @@ test "typing never scrolls the field away" {
     wait(3s)
     visit.expect_in_sight("Expression")
   }
+}
+
+test "the controls keep still on a touch screen, where the words and buttons are larger" {
+  set_time_limit(120s)
+  tab = open_blank_tab()
+  tab.add_touch_screen()
+  tab.resize(390, 800)
+  tab.visit("/")
+  tab.click("Next")
+  start = tab.bounding_box(css(".controls")).y
+  while tab.is_enabled("Next") {
+    tab.click("Next")
+    expect (tab.bounding_box(css(".controls")).y - start).abs() < 1.0
+  }
+}
+
+test "the picture follows a change in the window's height" {
+  set_time_limit(120s)
+  visit = Visit(:laptop)
+  visit.tab.resize(1366, 1200)
+  visit.tab.type("Expression", "{"-".repeat(14)}1")
+  expect not visit.tab.is_visible("Whole picture")
+  visit.tab.resize(1366, 650)
+  expect visit.tab.is_visible("Whole picture")
 }

@@ -1,6 +1,10 @@
+/* The whole picture takes no less room than the cropped one, so that the controls stay put. */
+#stage { position: relative; min-height: var(--fitted-height); }
+.whole { position: absolute; top: 0; right: 0; height: 24px; min-height: 0; border-radius: 0 0 0 8px; }
+.whole[aria-pressed="true"] { background: var(--selected); color: var(--primary-text); }
 svg { display: block; width: 100%; user-select: none; }
 /* The padding keeps the zoom buttons off the leaves. It's even, since they zoom toward the middle. */
-.shrunk svg { min-height: 20rem; padding-block: 2.75rem; }
+.shrunk svg { min-height: max(20rem, var(--fitted-height)); padding-block: 2.75rem; }
 text {
   font: 600 16px var(--code-font);
   font-variant-ligatures: none;
@@ -34,16 +38,20 @@ path { fill: none; }
 .punctuation { --tint: var(--secondary); --ink: var(--muted-foreground); }
 .terminus { --tint: transparent; --ink: var(--muted-foreground); }
 .terminus .body { stroke-dasharray: 3 3; stroke-width: 1; }
-.terminus text { font-size: 12px; }
-.in-dropped { opacity: 0; }
+.terminus text { font-weight: 400; }
+.in-dropped { opacity: 0; pointer-events: none; }
 .subject .halo, .rival .halo { stroke: var(--foreground); }
 .rival .halo { stroke-dasharray: 5 4; }
 .unreadable, .offender { --tint: var(--destructive-soft); --ink: var(--destructive); }
 .offender .halo { stroke: var(--destructive); }
 
 @media (prefers-reduced-motion: no-preference) {
-  .token { transition: transform 0.55s cubic-bezier(0.4, 0, 0.2, 1), opacity 0.2s; }
+  .token, .sliding { transition: transform 0.55s cubic-bezier(0.4, 0, 0.2, 1), opacity 0.2s; }
   .in-dropped { transition-delay: 0s, 0.55s; }
+  /* To animate hundreds of tokens that are out of sight would slow each step. */
+  .distant { transition: none; }
+  /* A token that slides into its pane stays clipped until it has arrived. */
+  .carriage:not([clip-path]) { transition: clip-path 0s 0.55s allow-discrete; }
   .branch { animation: grow 0.55s ease-in-out; }
 }
 

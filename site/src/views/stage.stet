@@ -1,11 +1,14 @@
 // The picture of the yard. Each token is one element for the whole parse, so that a CSS transition
 // carries it from the input to the stack and on to its tree.
-import page
 import extra/zoomable { Zoomable }
-import ../frames { Frame }
-import ../layout { Layout, Point, arrange, level_height, margin, shortened, token_height, width_of }
+import ../frames { Frame, Place }
+import ../layout {
+  Layout, Point, arrange, level_height, margin, shortened, soil_height, token_height,
+  widest_readable, width_of,
+}
 import ../session
 import ../tokens { Kind }
+import ./sight
 
 table color_of(kind: Kind) -> Literal {
   :number or :name          => "value"
@@ -15,59 +18,98 @@ table color_of(kind: Kind) -> Literal {
   :bad_number or :unknown   => "unreadable"
 }
 
-pub view Stage() {
-  var room = 800
-  live plan = arrange(session.tokens, session.labels, session.frames, @room)
+table clip_to(place: Place) -> Literal {
+  :input             => "url(#pane-input)"
+  :stack or :dropped => "url(#pane-stack)"
+  :tree              => "url(#pane-tree)"
+}
 
-  task measure {
-    await page.watch_rect("#stage", rect => {
-      if rect is some(box) and box.width > 0.0 { @room = box.width.to_int_clamped(240, 4000) }
-    })
+pub view Stage() {
+  var wants_whole = false
+  live room = sight.room_width
+  live fitted =
+    arrange(session.tokens, session.labels, session.frames, @room, room_height: sight.room_height)
+  live whole = arrange(session.tokens, session.labels, session.frames, @room)
+
+  // Nothing moves at the finish, so that shows the whole tree.
+  live is_finished = session.frame.move is some(:finish)
+
+  task return_to_move {
+    restart on session.steps_taken, session.text
+
+    @wants_whole = false
   }
 
-  <div id="stage" key={session.text}>
-    // A picture that has to shrink by more than a quarter can be zoomed, at least to its full size.
-    if @plan.width * 3 > @room * 4 {
-      <Zoomable class="shrunk" label="The yard" most={F64(@plan.width.ceil_div(@room))}>
-        <Picture plan={@plan} frame={session.frame}/>
+  <div id="stage" key={session.text} style.--fitted-height="{@fitted.height_in(@room)}px">
+    if not (@fitted.is_cropped and (@wants_whole or @is_finished)) {
+      <Picture plan={@fitted} frame={session.frame}/>
+    } else if @whole.width > widest_readable(@room) {
+      // It can be zoomed at least to its full size.
+      <Zoomable class="shrunk" label="The yard" most={F64(@whole.width.ceil_div(@room))}>
+        <Picture plan={@whole} frame={session.frame}/>
       </Zoomable>
     } else {
-      <Picture plan={@plan} frame={session.frame}/>
+      <Picture plan={@whole} frame={session.frame}/>
+    }
+    if @fitted.is_cropped and not @is_finished {
+      <button
+        class="small whole"
+        aria-pressed={@wants_whole}
+        on.click={@wants_whole = not @wants_whole}
+      >
+        "Whole picture"
+      </button>
     }
   </div>
 }
 
 view Picture(plan: Layout, frame: Frame) {
+  live slides = plan.slides(frame)
   stack = frame.stack_text(session.labels)
 
   <svg
-    viewBox="0 0 {plan.width} {plan.ground + 40}"
+    viewBox="0 0 {plan.width} {plan.height()}"
     role="img"
     aria-label="Stack, from the bottom: {stack}. Trees, in postfix: {frame.postfix}."
   >
     <Scenery plan={plan}/>
-    <Input plan={plan} frame={frame}/>
-    <Branches plan={plan} frame={frame}/>
+    <Sliding place={:input} by={@slides.input}><Input plan={plan} frame={frame}/></Sliding>
+    <Sliding place={:tree} by={@slides.tree}><Branches plan={plan} frame={frame}/></Sliding>
     for at, token in session.tokens key at {
       place = frame.place_of(at)
-      point = plan.routes[at].point(place)
+      point = plan.routes[at].point(place).plus(@slides.point(place))
+      label: Str = match place {
+        :input => token.text
+        :tree if token.kind is :call => token.name()
+        else => session.labels[at]
+      }
+
+      // A token that's inside its pane isn't clipped, so that it can be seen on its way there.
       <g
-        class="token {color_of(token.kind)} in-{place.name}"
-        class.subject={frame.subject == at}
-        class.rival={frame.rival == at}
-        class.offender={frame.move is some(:stop(_)) and (frame.subject == at or frame.rival == at)}
-        style.transform="translate({point.x}px, {point.y}px)"
+        class="carriage"
+        clip-path={if not plan.pane(place).holds(point, width_of(label)) { clip_to(place) }}
       >
-        <Chip
-          label={match place {
-            :input => token.text
-            :tree if token.kind is :call => token.name()
-            else => session.labels[at]
-          }}
-        />
+        <g
+          class="token {color_of(token.kind)} in-{place.name}"
+          class.distant={plan.is_distant(point)}
+          class.subject={frame.subject == at}
+          class.rival={frame.rival == at}
+          class.offender={
+            frame.move is some(:stop(_)) and (frame.subject == at or frame.rival == at)
+          }
+          style.transform="translate({point.x}px, {point.y}px)"
+        >
+          <Chip label={label}/>
+        </g>
       </g>
     }
   </svg>
+}
+
+view Sliding(place: Place, by: Point, children: view()) {
+  <g clip-path={clip_to(place)}>
+    <g class="sliding" style.transform="translate({by.x}px, {by.y}px)">children()</g>
+  </g>
 }
 
 view Chip(label: Str) {
@@ -85,12 +127,23 @@ view Chip(label: Str) {
 }
 
 view Scenery(plan: Layout) {
+  for place in [Place.input, Place.stack, Place.tree] {
+    pane = plan.pane(place)
+    <clipPath id="pane-{place.name}">
+      <rect
+        x={pane.left}
+        y={pane.top}
+        width={pane.right - pane.left}
+        height={pane.bottom - pane.top}
+      />
+    </clipPath>
+  }
   for line in plan.lines {
     y = line + token_height / 2 + 3
     <path class="sleepers" d="M 0 {y + 3} H {plan.width}"/>
     <path class="rail" d="M 0 {y} H {plan.width}"/>
   }
-  <rect class="soil" x="0" y={plan.ground} width={plan.width} height="40"/>
+  <rect class="soil" x="0" y={plan.ground} width={plan.width} height={soil_height}/>
   <path class="grass" d="M {plan.stack_width} {plan.ground} H {plan.width}"/>
   <path
     class="siding"

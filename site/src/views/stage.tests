@@ -86,3 +86,22 @@ test "a wide tree can be zoomed to its full size on any screen, and stays in sig
   seen = tab.bounding_boxes(css(".in-tree .body")).filter(box => box.overlaps(frame))
   expect seen.any(box => box.height >= F64(token_height))
 }
+
+test "a cropped picture is whole on request until the next step, and at the finish" {
+  set_time_limit(120s)
+  tab = open_tab("/")
+  tab.set_reduced_motion(true)
+  tab.type("Expression", "{"-".repeat(24)}1")
+  tab.type("Step", "48")
+  expect not has_leaf_above_ground(tab)
+  tab.click("Whole picture")
+  expect has_leaf_above_ground(tab)
+  tab.click("Next")
+  expect not has_leaf_above_ground(tab)
+  tab.click("Next")
+  expect has_leaf_above_ground(tab) and tab.is_visible("Finish")
+}
+
+fn has_leaf_above_ground(tab: BrowserTab) -> Bool {
+  tab.bounding_box(css(".token.value")).y < tab.bounding_box(css(".soil")).y
+}
