@@ -156,3 +156,14 @@ test "the picture follows a change in the window's height" {
   visit.tab.resize(1366, 650)
   expect visit.tab.is_visible("Whole picture")
 }
+
+test "on a phone, a ready-made table says what it did, and one press shows the step" {
+  set_time_limit(120s)
+  visit = Visit(:phone)
+  visit.tab.click("Left to right")
+  expect visit.tab.texts(css("#comparison h2")) == ["First difference: step 4"]
+  visit.expect_in_sight(css("#comparison h2"))
+  visit.tab.click("step 4")
+  expect visit.move() == ["Pop + and join two trees", "*", "", "+"]
+  visit.expect_move_in_sight()
+}
