@@ -1,5 +1,5 @@
 // What a student can see without scrolling by hand.
-import test_tabs { BrowserTab, css, open_blank_tab, open_tab, wait }
+import test_tabs { BoundingBox, BrowserTab, css, open_blank_tab, open_tab, wait }
 
 with test_tabs
 
@@ -25,11 +25,15 @@ fn Visit.new(screen: Screen) -> Visit {
   Visit { tab, screen }
 }
 
+fn Visit.is_in_window(self, box: BoundingBox) -> Bool {
+  -1.0 < box.x < F64(@screen.width + 1) - box.width
+    and -1.0 < box.y < F64(@screen.height + 1) - box.height
+}
+
 // A hover fails if the target is covered or cut off, unless it can scroll to uncover it.
 fn Visit.expect_in_sight(self, target: Str) {
   box = @tab.bounding_box(target)
-  expect -1.0 < box.x and box.x + box.width < F64(@screen.width + 1)
-  expect -1.0 < box.y and box.y + box.height < F64(@screen.height + 1)
+  expect @is_in_window(box)
   @tab.hover(target)
   expect @tab.bounding_box(target) == box
 }
@@ -166,4 +170,57 @@ test "on a phone, a ready-made table says what it did, and one press shows the s
   visit.tab.click("step 4")
   expect visit.move() == ["Pop + and join two trees", "*", "", "+"]
   visit.expect_move_in_sight()
+}
+
+test "each way to change the table says what it did, in sight, on each screen" {
+  set_time_limit(240s)
+  visit = Visit(each(Screen.all))
+  tab = visit.tab
+
+  // The longer ending makes a tall picture, and a comparison that's taller than the window.
+  tab.type("Expression", "")
+  tab.paste("Expression", "1 + 2 * 3" + each("", "-1".repeat(90)))
+  tab.type("Step", "4")
+  for (button, verdict) in [
+    ("What if their levels swapped?", "First difference: step 4"),
+    ("Switch back", "First difference: step 4"),
+    ("Level 6 groups right", "No difference"),
+    ("Left to right", "First difference: step 4"),
+    ("What if they grouped right?", "First difference: step 4"),
+    ("Level 5 groups left", "No difference"),
+  ] {
+    tab.click(button)
+    visit.expect_verdict(verdict)
+  }
+
+  tab.drag(css(".rung b", text: "+"), css("[aria-label='Level 7']"))
+  visit.expect_verdict("First difference: step 4")
+  wait(1s)
+  tab.press_in("Move plus", "space")
+  for key in ["down", "space"] { tab.press(key) }
+  visit.expect_verdict("No difference")
+}
+
+test "a picture that grows above the table doesn't push the verdict off a phone" {
+  set_time_limit(120s)
+  visit = Visit(:phone)
+  tab = visit.tab
+  tab.type("Expression", "1^2*3^4+5^6*7^8")
+  button = tab.bounding_box("Left to right")
+  tab.scroll_by(css("h1"), 0.0, button.y + button.height - 790.0)
+  tab.click("Left to right")
+  visit.expect_verdict("First difference: step 7")
+}
+
+// It may be in the comparison, or beside the reason.
+fn Visit.expect_verdict(self, verdict: Str) {
+  targets = ["#comparison h2", ".narration .badge"].map(place => css(place, text: verdict))
+  seen =
+    targets.filter(target => @tab.count(target) > 0 and @is_in_window(@tab.bounding_box(target)))
+  expect not seen.is_empty()
+  @expect_in_sight(seen[0])
+  if verdict != "No difference" {
+    if seen[0] == targets[0] { @tab.click(css("#comparison h2 button")) }
+    @expect_move_in_sight()
+  }
 }
