@@ -18,9 +18,11 @@ pages are experimental, and it has only been tried in Chromium.
   **Whole picture** shows all of it until the next step, and the finished tree is always whole.
 - Drag an operator to another level, change which way a level groups, or pick a ready-made table.
   The page jumps to the first step that differs, and shows the old and new readings together. If no
-  step differs, it says so. A step that the table decided has a **What if…** button that reverses it.
-  That swaps the two levels, each with all its operators and its grouping, or regroups a tie's level.
-  The first step that differs can be an earlier one.
+  step differs, it says so. That verdict stays in the window with the table, and its **step N** brings
+  the step into sight.
+- A step that the table decided has a **What if…** button that reverses it. That swaps the two levels,
+  each with all its operators and its grouping, or regroups a tie's level. The first step that differs
+  can be an earlier one.
 - The last step gives the fully bracketed form, the postfix form and the value.
 - **Copy link** shares the expression and the table.
 
@@ -73,7 +75,8 @@ They begin with tokens and end with frames. These are only tested:
   the text in its field is checked after each event of those tests.
 - **That each move is in sight,** uncovered and in letters of 12 pixels or more. That's tested at
   1366x650, 1280x800 and 390x800, on awkward expressions of up to 25 tokens (`views/sight.tests`), and
-  for the layout alone on generated expressions, tables and sizes (`layout.tests`).
+  for the layout alone on generated expressions, tables and sizes (`layout.tests`). The verdict on a
+  change is tested at those sizes too, for each way to change the table.
 - **That making frames and drawing them never panics.** Indexes and the depth of recursion are checked
   at run time there, and the widest and deepest expressions that fit are tested. Rules 4 and 5, and the
   last sentence of rule 1, are about the calls that return.
@@ -120,6 +123,9 @@ steps, extra/zoomable for wide trees, and the shortcuts, tooltips and toasts. It
 - extra/tree_view, which draws an indented outline, where tokens couldn't travel into place.
 - extra/code_view, whose field is a text area for several lines. An expression is one line, and its
   tokens are colored in the picture.
+- a toast for the verdict on a change, since it would cover a phone's controls and then go away.
+- extra/zoomable for following a move, since it pans the whole picture, and the input and the stack have
+  to stay.
 - extra/diff_view, which compares files and documents. Two short forms are easier to read whole.
 
 In this version of Stet, `x == some(:case)` can be wrongly true in a page's build, though it's right

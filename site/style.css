@@ -42,6 +42,9 @@ details.panel { padding: 0.5rem 1rem; }
 .padded { display: grid; grid-template-columns: minmax(0, 1fr); gap: 0.6rem; padding: 1rem; }
 .padded p { margin: 0; }
 
+/* A button that gets the focus is scrolled clear of the comparison's heading. */
+aside button { scroll-margin-block: 4rem; }
+
 @media (max-width: 62rem) {
   main { grid-template-columns: minmax(0, 1fr); padding-inline: 0.75rem; }
 }

@@ -10,7 +10,6 @@ import ./views/forms { Outcome }
 import ./views/ladder { Ladder }
 import ./views/log { StepLog }
 import ./views/player { Controls, Narration }
-import ./views/sight
 import ./views/stage { Stage }
 
 type Shortcut = back | next | play
@@ -59,7 +58,7 @@ view Page() {
         <Parse/>
       }
     </div>
-    <aside class="lane">
+    <aside>
       <Ladder/>
       <Comparison/>
     </aside>

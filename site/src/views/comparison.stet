@@ -5,27 +5,33 @@ import ../run { Outcome }
 import ../session
 import ./forms { Forms }
 import ./prose { Prose }
+import ./sight
 
 pub view Comparison() {
   earlier = session.earlier else return
 
-  <section id="comparison" class="panel padded">
-    if session.differing_step is some(step) {
-      <h2>
+  <section id="comparison">
+    <h2 class="panel">
+      if session.differing_step is some(step) {
         "First difference: "
         <button class="link" on.click={session.go_to(step)}>"step {step}"</button>
-      </h2>
-      <Side title="Before" frame={record(earlier)[step]} outcome={earlier.outcome}/>
-      <Side title="Now" frame={session.frames[step]} outcome={session.run.outcome}/>
-    } else if session.tokens.is_empty() {
-      <h2>"No steps to compare"</h2>
-    } else {
-      <h2>"No difference"</h2>
-      <p class="muted">"This expression takes the same steps as it did before that change."</p>
-    }
-    <button on.click={session.change_table(earlier.priorities)}>
-      <Icon name={icons.arrow_left_right}/>"Switch back"
-    </button>
+      } else if session.tokens.is_empty() {
+        "No steps to compare"
+      } else {
+        "No difference"
+      }
+    </h2>
+    <div class="panel padded">
+      if session.differing_step is some(step) {
+        <Side title="Before" frame={record(earlier)[step]} outcome={earlier.outcome}/>
+        <Side title="Now" frame={session.frames[step]} outcome={session.run.outcome}/>
+      } else if not session.tokens.is_empty() {
+        <p class="muted">"This expression takes the same steps as it did before that change."</p>
+      }
+      <button on.click={sight.change_table_in_place(earlier.priorities)}>
+        <Icon name={icons.arrow_left_right}/>"Switch back"
+      </button>
+    </div>
   </section>
 }
 

@@ -3,6 +3,7 @@ import icons { Icon }
 import extra/sortable
 import ../priorities { Level, Operator, Preset, top_level }
 import ../session
+import ./sight
 
 pub view Ladder() {
   <section class="panel padded">
@@ -16,7 +17,7 @@ pub view Ladder() {
           class="small"
           data-tip={preset.hint}
           aria-pressed={session.priorities == preset.priorities()}
-          on.click={session.change_table(preset.priorities())}
+          on.click={sight.change_table_in_place(preset.priorities())}
         >
           {preset.label}
         </button>
@@ -39,7 +40,9 @@ view Rungs() {
     operator => operator,
     operator => operator.title,
     flow: :across,
-    on.move: session.change_table(session.priorities.moved(value.id, level_of(value.to.list))),
+    on.move: sight.change_table_in_place(
+      session.priorities.moved(value.id, level_of(value.to.list))
+    ),
   )
 
   <div class="rungs">
@@ -64,7 +67,7 @@ view GroupingButton(level: Level) {
   <button
     class="small grouping"
     aria-label="Level {level} groups {grouping.name}"
-    on.click={session.change_table(session.priorities.regrouped(level))}
+    on.click={sight.change_table_in_place(session.priorities.regrouped(level))}
   >
     match grouping {
       :left => { <Icon name={icons.arrow_left}/>"left" }

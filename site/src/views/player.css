@@ -40,7 +40,12 @@ select { width: auto; }
   .narration { position: sticky; top: 0; z-index: 2; }
 }
 
+/* Where the comparison is out of sight below, the badge gives its verdict. */
+@media (width > 62rem) { .above-comparison { display: none; } }
+@media (width <= 62rem) { .beside-comparison { display: none; } }
+
 @media (max-width: 40rem) {
-  .narration { flex-direction: column; align-items: start; min-height: 10.75rem; }
+  .badge { position: absolute; top: calc(100% + 2px); left: 4rem; z-index: 1; }
+  .narration { position: relative; flex-direction: column; align-items: start; min-height: 10.75rem; }
   .controls { column-gap: 0.25rem; padding-inline: 0.5rem; }
 }

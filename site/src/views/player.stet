@@ -1,6 +1,6 @@
 // The controls that move through the steps, and the reason for the one that's showing.
 import icons { Icon }
-import ../priorities { Operator }
+import ../priorities { Operator, Priorities }
 import ../session
 import ./prose { Prose }
 
@@ -58,7 +58,10 @@ pub view Narration() {
       <div class="row">
         <h2><Prose text={session.frame.action}/></h2>
         if session.differing_step == session.step {
-          <span class="badge primary">"First step that differs"</span>
+          <span class="badge primary beside-comparison">"First step that differs"</span>
+          <span class="badge primary above-comparison">
+            "First difference: step {session.step}"
+          </span>
         }
       </div>
       <p><Prose text={session.frame.reason}/></p>
@@ -74,7 +77,7 @@ view WhatIf(waiting: Operator, incoming: Operator) {
   changed = session.priorities.overturned(waiting, incoming)
   level = changed.level(waiting)
 
-  <button class="what-if" on.click={session.change_table(changed)}>
+  <button class="what-if" on.click={try_table(changed)}>
     <Icon name={icons.split}/>
     if level == changed.level(incoming) {
       "What if they grouped {changed.grouping(level).name}?"
@@ -82,4 +85,10 @@ view WhatIf(waiting: Operator, incoming: Operator) {
       "What if their levels swapped?"
     }
   </button>
+}
+
+// The jump counts as a step, so that the new picture is brought into sight.
+fn try_table(changed: Priorities) {
+  session.change_table(changed)
+  session.go_to(session.step)
 }

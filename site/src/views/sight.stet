@@ -1,6 +1,8 @@
-// Keeps the reason, the picture and the controls in the window together.
+// Keeps the reason, the picture and the controls in the window together, and the table still
+// while it's being edited.
 import browser
 import page
+import ../priorities { Priorities }
 import ../session
 
 // What the reason and the controls leave of the window, for the picture.
@@ -27,20 +29,38 @@ task watch_window {
   }
 }
 
-// Typing and changing the table don't scroll, since the student is then looking elsewhere.
+// A longer reason leaves less room, so the picture may have to be drawn twice.
+fn settle() {
+  await next_draw()
+  measure()
+  await next_draw()
+}
+
+// Typing and editing the table don't count as steps, since the student is then looking elsewhere.
 task follow_steps {
   run while session.steps_taken > 0
   restart on session.steps_taken
 
-  // A longer reason leaves less room, so the picture may have to be drawn again.
-  await next_draw()
-  measure()
-  await next_draw()
-
+  await settle()
   player = page.rect("#player") else return
   if player.height > window_height() {
     Window.scroll_to("player")
   } else {
     Window.scroll_into_view("player")
   }
+}
+
+// On a phone the picture is above the table, and a change in its height could push the table and
+// its comparison out of the window.
+pub action change_table_in_place(changed: Priorities) {
+  restart if running
+
+  before = table_top()
+  session.change_table(changed)
+  await settle()
+  window.scroll_by(0, table_top() - before)
+}
+
+fn table_top() -> F64 {
+  (page.rect("aside") else panic("the table is always drawn")).y
 }
