@@ -15,7 +15,8 @@ pages are experimental, and it has only been tried in Chromium.
 - Each step scrolls the page as far as it takes to show the reason, the picture and the controls
   together. Typing doesn't scroll it. The picture shrinks by up to a quarter to fit. Beyond that it's
   cropped, and slides to show the next token, the top of the stack and the token that moved.
-  **Whole picture** shows all of it until the next step, and the finished tree is always whole.
+  **Whole picture** shows all of it until the next step. The finished tree is always whole, so a large
+  one may need scrolling or zooming.
 - Drag an operator to another level, change which way a level groups, or pick a ready-made table.
   The page jumps to the first step that differs, and shows the old and new readings together. If no
   step differs, it says so. That verdict stays in the window with the table, and its **step N** brings
@@ -109,7 +110,7 @@ They begin with tokens and end with frames. These are only tested:
   `pi`, `e`, `exp`, `ln`, `sin`, `cos`, `tan`, a `sqrt` that doesn't come out, or an exponent that isn't
   a whole number within ±1000. Rounding can then build up, so `tan(pi / 2)` is ≈ a huge number.
 - An expression can have up to 300 characters. In the picture, a token that's over 14 columns wide loses
-  its middle.
+  its middle. A step's heading scrolls if it takes over three lines.
 - Tokens are drawn from left to right in any alphabet. Only the field follows the browser's order.
 - Only the expression and the table are kept, in the address. An example replaces the typed expression
   for good, and **Switch back** remembers one table, until the next typing. A reload loses the last
