@@ -24,8 +24,28 @@ pages are experimental, and it has only been tried in Chromium.
 - A step that the table decided has a **What if…** button that reverses it. That swaps the two levels,
   each with all its operators and its grouping, or regroups a tie's level. The first step that differs
   can be an earlier one.
-- The last step gives the fully bracketed form, the postfix form and the value.
-- **Copy link** shares the expression and the table.
+- The last step gives the fully bracketed form, the postfix form and the value, in sight with the
+  controls, even if some of the picture then isn't.
+- **Copy link** shares the expression, the table and the mode. A link with no mode opens in Watch.
+
+## Practising
+
+All of that is **Watch**. In **Practise**, the student makes the moves, from step 0.
+
+- Each step offers Plant, Push, Pop, Drop, Finish and Stop, also on keys 1 to 6. The right one makes the
+  move, and so does **Show me**. A wrong one moves nothing, and is told why it's wrong there.
+- The first answer to a step marks it right, missed or shown. After Finish or Stop there's a score, with
+  a button for each missed or shown step. **Try again**, typing and picking an example each start a
+  fresh attempt. Switching to Watch ends it, and keeps the step.
+- Only the reply to a wrong choice tells of a step that hasn't been made. There's no dotted tree, no
+  total, no later row in the list of steps, and no early sign of a mistake.
+- Back, Next, the slider and the arrows move among the steps that have been made, and only the latest
+  takes an answer. There's no Play.
+- If a change to the table alters a step that's been made, the first such step is asked again, and the
+  marks from there on are lost. Otherwise the page says "No difference so far", and the step and the
+  marks stay. Either way the reply goes, and the two readings aren't shown.
+- An answer brings into sight what a step does, with the choices, the reply and a summary of the table.
+  The choices stay under the pointer.
 
 ## The rules that it keeps
 
@@ -112,7 +132,7 @@ They begin with tokens and end with frames. These are only tested:
 - An expression can have up to 300 characters. In the picture, a token that's over 14 columns wide loses
   its middle. A step's heading scrolls if it takes over three lines.
 - Tokens are drawn from left to right in any alphabet. Only the field follows the browser's order.
-- Only the expression and the table are kept, in the address. An example replaces the typed expression
+- Only the expression, the table and the mode are kept, in the address. An example replaces what's typed
   for good, and **Switch back** remembers one table, until the next typing. A reload loses the last
   400 ms of edits, and text that's over the limit.
 
