@@ -44,9 +44,9 @@ pub fn reason(move: Move, yard: Yard) -> Text {
     :push(_, none) =>
       "A bracket is on top of the stack, so it has no rival. It waits there for its right operand."
     :push(incoming, some(waiting)) => ruling(incoming, waiting, yard.priorities)
-      + " So the new `{incoming.symbol}` goes on top, and will leave first."
+      + ". So the new `{incoming.symbol}` goes on top, and will leave first."
     :pop(_, waiting, some(incoming)) =>
-      ruling(waiting, incoming, yard.priorities) + " So the waiting `{waiting.symbol}` goes first."
+      ruling(waiting, incoming, yard.priorities) + ". So the waiting `{waiting.symbol}` goes first."
     :pop(_, _, none) => ending(yard)
     :end_argument =>
       "The argument is now one tree. The comma is dropped, and the call waits for another."
@@ -61,14 +61,14 @@ pub fn reason(move: Move, yard: Yard) -> Text {
   }
 }
 
-fn ruling(winner: Operator, loser: Operator, priorities: Priorities) -> Text {
+pub fn ruling(winner: Operator, loser: Operator, priorities: Priorities) -> Text {
   (level, other) = (priorities.level(winner), priorities.level(loser))
   if level != other {
-    return "`{winner.symbol}` on level {level} binds tighter than `{loser.symbol}` on level {other}."
+    return "`{winner.symbol}` on level {level} binds tighter than `{loser.symbol}` on level {other}"
   }
 
   side = priorities.grouping(level).name
-  "`{winner.symbol}` ties with `{loser.symbol}` on level {level}, which groups to the {side}."
+  "`{winner.symbol}` ties with `{loser.symbol}` on level {level}, which groups to the {side}"
 }
 
 fn ending(yard: Yard) -> Text {
@@ -123,10 +123,15 @@ fn next_token(yard: Yard) -> Text { token(yard, yard.position) }
 
 fn token(yard: Yard, at: Int) -> Text {
   found = yard.tokens.get(at) else return "the end"
-  if found.text.char_list() is [character]
+  quoted(found.text)
+}
+
+// A token's text as it stands in a sentence.
+pub fn quoted(text: Str) -> Text {
+  if text.char_list() is [character]
       and (unicode.is_default_ignorable(character) or not unicode.is_printable(character)) {
     return "the non-printing character U+{Int(character).hex(4).upper_ascii()}"
   }
 
-  if found.text == "`" { "the backtick" } else { "`{found.text}`" }
+  if text == "`" { "the backtick" } else { "`{text}`" }
 }
