@@ -34,6 +34,22 @@ pub spec fn Run.is_of(self, tokens: [Token], priorities: Priorities) -> Bool {
   identical(@tokens[..], tokens) and identical(@priorities, priorities)
 }
 
+// The yards aren't kept, so this makes the moves again.
+pub fn Run.yard_after(self, made: Size) -> Yard {
+  proved require made <= @moves.size
+  claim identical(result, @yards[made])
+
+  var yard = Yard(@tokens, @priorities)
+  for at in 0..made {
+    invariant identical(yard, @yards[at])
+
+    move = yard.step()
+    proof steps.only_one_step(@yards[at], move, yard, @moves[at], @yards[at + 1])
+  }
+
+  yard
+}
+
 pub fn parse(tokens: [Token], priorities: Priorities) -> Run {
   claim terminates
   claim never panics
