@@ -3,6 +3,8 @@ import icons { Icon }
 import widgets/shortcuts { Command }
 import widgets/toasts
 import widgets/tooltips { Tooltips }
+import ./choices { Choice }
+import ./lesson { Mode }
 import ./session
 import ./views/comparison { Comparison }
 import ./views/entry { Entry }
@@ -12,19 +14,27 @@ import ./views/log { StepLog }
 import ./views/player { Controls, Narration }
 import ./views/stage { Stage }
 
-type Shortcut = back | next | play
+type Shortcut = back | next | play | choose(Choice)
 
-const commands: List<Command<Shortcut>> = [
+const stepping: List<Command<Shortcut>> = [
   Command { id: Shortcut.back, label: "Back", keys: "left" },
   Command { id: Shortcut.next, label: "Next", keys: "right" },
   Command { id: Shortcut.play, label: "Play", keys: "p" },
 ]
 
-fn follow(shortcut: Shortcut) {
+const commands = stepping + Choice.all.map(choice => Command {
+  id: Shortcut.choose(choice),
+  label: choice.label,
+  keys: "{choice.digit()}",
+})
+
+// A key that's held down would go on to answer steps that the student hasn't seen.
+fn follow(shortcut: Shortcut, is_held: Bool) {
   match shortcut {
     :back => session.go_to(session.step - 1)
     :next => session.go_to(session.step + 1)
     :play => session.play_or_pause()
+    :choose(choice) => if not is_held { session.answer(:choose(choice)) }
   }
 }
 
@@ -42,7 +52,11 @@ action copy_link() {
 view Page() {
   var listener = shortcuts.Listener()
 
-  <main on.keydown={if @listener.press(event, commands) is some(shortcut) { follow(shortcut) }}>
+  <main
+    on.keydown={
+      if @listener.press(event, commands) is some(shortcut) { follow(shortcut, event.repeat) }
+    }
+  >
     <Masthead/>
     <div class="lane">
       <Entry/>
@@ -74,8 +88,19 @@ view Masthead() {
       <p>"Type some arithmetic, watch the shunting yard parse it, then change the rules."</p>
     </hgroup>
     <small class="muted wide-only">
-      <kbd>"←"</kbd>" "<kbd>"→"</kbd>" to step, "<kbd>"P"</kbd>" to play"
+      <kbd>"←"</kbd>" "<kbd>"→"</kbd>" to step, "
+      match session.mode {
+        :watch => { <kbd>"P"</kbd>" to play" }
+        :practise => { <kbd>"1–6"</kbd>" to pick" }
+      }
     </small>
+    <div class="segmented" role="group" aria-label="Mode">
+      for mode in Mode.all {
+        <button aria-pressed={session.mode == mode} on.click={session.set_mode(mode)}>
+          {mode.label}
+        </button>
+      }
+    </div>
     <button class="ghost" disabled={session.is_too_long} on.click={copy_link()}>
       <Icon name={icons.link}/>"Copy link"
     </button>

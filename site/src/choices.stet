@@ -15,16 +15,16 @@ pub table Choice | label: Str | hint: Str {
 pub fn Choice.digit(self) -> Int { Int(self) + 1 }
 
 pub table choice_for(move: Move) -> Choice {
-  :plant                                                   => :plant
+  :plant                             => :plant
   :push_sign or :push_bracket or :push_call or :push(_, _) => :push
-  :pop(_, _, _) or :close_call(_, _)                       => :pop
-  :end_argument or :close_bracket(_)                       => :drop
-  :finish                                                  => :finish
-  :stop(_)                                                 => :stop
+  :pop(_, _, _) or :close_call(_, _) => :pop
+  :end_argument or :close_bracket(_) => :drop
+  :finish                            => :finish
+  :stop(_)                           => :stop
 }
 
-// The harm would be to mark a student wrong for naming what the picture then does. So this tells the
-// choice from the yards on either side of a step, without looking at the move.
+// The harm would be to mark a student wrong for naming what the picture then does. So this tells
+// the choice from the yards on either side of a step, without looking at the move.
 pub proof fn names_what_happens(before: Yard, move: Move, after: Yard) {
   require steps.is_step(before, move, after)
   claim choice_for(move) == seen_between(before, after)
@@ -37,6 +37,13 @@ spec fn seen_between(before: Yard, after: Yard) -> Choice {
     return if before.stack.last() is some(:bracket(_)) { :drop } else { :pop }
   }
 
-  if after.position > before.position { return if next is some(:comma) { :drop } else { :plant } }
-  if next is none and before.stack.is_empty() and before.value is not none { :finish } else { :stop }
+  if after.position > before.position {
+    return if next is some(:comma) { :drop } else { :plant }
+  }
+
+  if next is none and before.stack.is_empty() and before.value is not none {
+    :finish
+  } else {
+    :stop
+  }
 }

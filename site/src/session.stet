@@ -1,7 +1,8 @@
-// The page's state: an expression, a table, and the step that's being looked at.
+// The page's state: an expression, a table, the step that's being looked at, and any answers.
 import router
+import ./attempt { Answer, Attempt }
 import ./frames { Frame, token_labels }
-import ./lesson { Lesson }
+import ./lesson { Lesson, Mode }
 import ./link
 import ./priorities { Preset, Priorities }
 import ./run { Run }
@@ -22,12 +23,14 @@ pub var text: Text = linked_expression()
 var lesson = Lesson(
   tokens_of(@text),
   link.read_table(router.query("table") else "") else Preset.standard.priorities(),
+  mode: Mode.from_name(router.query("mode") else "") else :watch,
 )
 
 pub var is_playing = false
 pub var speed = Speed.normal
 
-// This counts each time that the student or Play asks for a step, even the one that's showing.
+// This counts each time that the student or Play asks for a step, even the one that's showing,
+// and each answer.
 pub var steps_taken = 0
 
 // Views read these and not the whole lesson, so that a step redraws only what it changes.
@@ -38,11 +41,15 @@ pub live priorities = @run.priorities
 pub live frames: List<Frame> = @lesson.frames
 pub live labels = token_labels(@tokens, @frames)
 pub live step: Int = @lesson.step
-pub live last_step = @frames.size - 1
+pub live last_step = @lesson.last_step()
 pub live is_at_end = @step == @last_step
 pub live frame: Frame = @frames[@step]
+pub live is_finished = @frame.move is some(:finish)
 pub live earlier: Run? = @lesson.earlier
-pub live differing_step: Int? = @lesson.differing_step
+pub live differing_step: Int? = @lesson.known_difference()
+pub live mode: Mode = @lesson.mode()
+pub live attempt: Attempt? = @lesson.attempt
+pub live is_asking = @lesson.is_asking()
 
 tested claim @tokens == tokens_of(@text)
 
@@ -53,7 +60,22 @@ fn tokens_of(expression: Str) -> List<Token> {
 pub fn enter(expression: Str) {
   @is_playing = false
   @text = expression
-  @lesson = Lesson(tokens_of(expression), @priorities)
+  @lesson = Lesson(tokens_of(expression), @priorities, mode: @mode)
+}
+
+pub fn set_mode(chosen: Mode) {
+  if chosen == @mode { return }
+  @is_playing = false
+  match chosen {
+    :watch => @lesson.end_attempt()
+    :practise => @lesson = Lesson(@tokens, @priorities, mode: :practise)
+  }
+}
+
+pub fn answer(given: Answer) {
+  if not @is_asking { return }
+  @lesson.answer(given)
+  @steps_taken += 1
 }
 
 pub fn change_table(changed: Priorities) {
@@ -74,6 +96,7 @@ fn take_step(wanted: Int) {
 
 // Play makes its first move at once, and starts over if the parse has ended.
 pub fn play_or_pause() {
+  if @mode is :practise { return }
   if @is_playing { return go_to(@step) }
   go_to(if @is_at_end { 0 } else { @step + 1 })
   @is_playing = not @is_at_end
@@ -96,7 +119,11 @@ task play {
 // Text that's too long might not fit in an address, so that keeps the expression that it had.
 pub fn update_address() {
   expression = if @is_too_long { linked_expression() } else { @text }
-  router.replace("?expression={expression}&table={link.write_table(@priorities)}")
+  table = link.write_table(@priorities)
+  match @mode {
+    :watch => router.replace("?expression={expression}&table={table}")
+    :practise => router.replace("?expression={expression}&table={table}&mode=practise")
+  }
 }
 
 // The field would drop a line break, and so run together two tokens that the parser keeps apart.
@@ -106,7 +133,7 @@ fn linked_expression() -> Text {
 
 // Browsers limit how often an address may change, so this waits for a pause in the typing.
 task keep_address {
-  restart on @text, @priorities
+  restart on @text, @priorities, @mode
 
   await sleep(400ms)
   update_address()

@@ -7,9 +7,8 @@ import ./formula { Bracketed, Formula }
 pub view Outcome() {
   <div id="outcome" class="outcome">
     match session.run.outcome {
-      :parsed(tree) if session.is_at_end => <Forms tree={tree}/>
-      :parsed(_) => <SoFar/>
-      :stopped(_, _) => {
+      :parsed(tree) if session.is_finished => <Forms tree={tree}/>
+      :stopped(_, _) if session.mode is :watch => {
         <SoFar/>
         <p>
           "This expression is malformed, and stops at step {session.last_step}. "
@@ -18,6 +17,7 @@ pub view Outcome() {
           }
         </p>
       }
+      else => <SoFar/>
     }
   </div>
 }

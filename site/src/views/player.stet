@@ -2,19 +2,19 @@
 import icons { Icon }
 import ../priorities { Operator, Priorities }
 import ../session
+import ./practice { Question }
 import ./prose { Prose }
 
 pub view Controls() {
   <div class="controls">
-    <button class="primary play" on.click={session.play_or_pause()}>
-      if session.is_playing {
-        <Icon name={icons.pause}/>"Pause"
-      } else if session.is_at_end {
-        <Icon name={icons.rotate_ccw}/>"Replay"
-      } else {
-        <Icon name={icons.play}/>"Play"
-      }
-    </button>
+    if session.attempt is some(attempt) {
+      <Question attempt={attempt}/>
+      <button class="play" disabled={not session.is_asking} on.click={session.answer(:show_me)}>
+        "Show me"
+      </button>
+    } else {
+      <PlayButton/>
+    }
     <button
       class="ghost icon wide-only"
       aria-label="First step"
@@ -45,11 +45,27 @@ pub view Controls() {
       value={session.step}
       on.input={session.go_to(value)}
     />
-    <span class="count">"Step {session.step} of {session.last_step}"</span>
-    <select aria-label="Speed" value={session.speed} on.change={session.set_speed(value)}>
-      for speed in session.Speed.all { <option value={speed.name}>{speed.label}</option> }
-    </select>
+    if session.mode is :watch {
+      <span class="count">"Step {session.step} of {session.last_step}"</span>
+      <select aria-label="Speed" value={session.speed} on.change={session.set_speed(value)}>
+        for speed in session.Speed.all { <option value={speed.name}>{speed.label}</option> }
+      </select>
+    } else {
+      <span class="count">"Step {session.step}"</span>
+    }
   </div>
+}
+
+view PlayButton() {
+  <button class="primary play" on.click={session.play_or_pause()}>
+    if session.is_playing {
+      <Icon name={icons.pause}/>"Pause"
+    } else if session.is_at_end {
+      <Icon name={icons.rotate_ccw}/>"Replay"
+    } else {
+      <Icon name={icons.play}/>"Play"
+    }
+  </button>
 }
 
 pub view Narration() {
@@ -64,7 +80,11 @@ pub view Narration() {
           </span>
         }
       </div>
-      <p><Prose text={session.frame.reason}/></p>
+      if session.mode is :practise and session.step == 0 {
+        <p>"You make the moves. Look at the next token and the top of the stack, and choose."</p>
+      } else {
+        <p><Prose text={session.frame.reason}/></p>
+      }
     </div>
     if session.frame.contest() is some((waiting, incoming)) {
       <WhatIf waiting={waiting} incoming={incoming}/>

@@ -6,16 +6,20 @@ import ../layout {
   Layout, Point, arrange, level_height, margin, shortened, soil_height, token_height,
   widest_readable, width_of,
 }
+import ../lesson { Mode }
 import ../session
 import ../tokens { Kind }
 import ./sight
 
-table color_of(kind: Kind) -> Literal {
-  :number or :name          => "value"
-  :operator(_)              => "operator"
-  :call                     => "function"
-  :open or :comma or :close => "punctuation"
-  :bad_number or :unknown   => "unreadable"
+// In Practise, it's for the student to notice a token that can't be read.
+table color_of(kind: Kind, mode: Mode) -> Literal {
+  :number or :name          | _         => "value"
+  :operator(_)              | _         => "operator"
+  :call                     | _         => "function"
+  :open or :comma or :close | _         => "punctuation"
+  :bad_number or :unknown   | :watch    => "unreadable"
+  :bad_number               | :practise => "value"
+  :unknown                  | :practise => "operator"
 }
 
 table clip_to(place: Place) -> Literal {
@@ -31,9 +35,6 @@ pub view Stage() {
     arrange(session.tokens, session.labels, session.frames, @room, room_height: sight.room_height)
   live whole = arrange(session.tokens, session.labels, session.frames, @room)
 
-  // Nothing moves at the finish, so that shows the whole tree.
-  live is_finished = session.frame.move is some(:finish)
-
   task return_to_move {
     restart on session.steps_taken, session.text
 
@@ -41,7 +42,8 @@ pub view Stage() {
   }
 
   <div id="stage" key={session.text} style.--fitted-height="{@fitted.height_in(@room)}px">
-    if not (@fitted.is_cropped and (@wants_whole or @is_finished)) {
+    // Nothing moves at the finish, so that shows the whole tree.
+    if not (@fitted.is_cropped and (@wants_whole or session.is_finished)) {
       <Picture plan={@fitted} frame={session.frame}/>
     } else if @whole.width > widest_readable(@room) {
       // It can be zoomed at least to its full size.
@@ -51,7 +53,7 @@ pub view Stage() {
     } else {
       <Picture plan={@whole} frame={session.frame}/>
     }
-    if @fitted.is_cropped and not @is_finished {
+    if @fitted.is_cropped and not session.is_finished {
       <button
         class="small whole"
         aria-pressed={@wants_whole}
@@ -90,7 +92,7 @@ view Picture(plan: Layout, frame: Frame) {
         clip-path={if not plan.pane(place).holds(point, width_of(label)) { clip_to(place) }}
       >
         <g
-          class="token {color_of(token.kind)} in-{place.name}"
+          class="token {color_of(token.kind, session.mode)} in-{place.name}"
           class.distant={plan.is_distant(point)}
           class.subject={frame.subject == at}
           class.rival={frame.rival == at}
@@ -170,13 +172,15 @@ view Input(plan: Layout, frame: Frame) {
   </g>
 }
 
-// Branches that are yet to grow are dotted, so the shape that the table gives is always in sight.
+// In Watch, branches that are yet to grow are dotted, to show the shape that the table gives.
 view Branches(plan: Layout, frame: Frame) {
   for branch in plan.branches {
     (from, to) = (plan.routes[branch.child].tree, plan.routes[branch.parent].tree)
-    <Curve class="planned" from={from} to={to}/>
-    <circle class="bud" cx={from.x} cy={from.y} r="4"/>
-    <circle class="bud" cx={to.x} cy={to.y} r="4"/>
+    if session.mode is :watch {
+      <Curve class="planned" from={from} to={to}/>
+      <circle class="bud" cx={from.x} cy={from.y} r="4"/>
+      <circle class="bud" cx={to.x} cy={to.y} r="4"/>
+    }
     if frame.place_of(branch.parent) == :tree {
       <Curve class="branch" pathLength="1" key={(from.x, from.y, to.x, to.y)} from={from} to={to}/>
     }

@@ -1,0 +1,13 @@
+.question { display: grid; flex: 1 0 100%; grid-template-columns: minmax(0, 1fr); gap: 0.35rem; }
+
+/* A reply's height is reserved, so that the picture doesn't jump when one comes. */
+.said { display: grid; align-items: center; min-height: 1.75rem; }
+p { margin: 0; }
+.reply { color: var(--destructive); }
+
+.choices { display: grid; grid-template-columns: repeat(6, minmax(0, 1fr)); gap: 0.25rem; }
+.choices button { padding-inline: 0; background: var(--value-tint); color: var(--value-ink); font-weight: 600; }
+
+@media (max-width: 40rem) {
+  .said { min-height: 3lh; font-size: 0.875rem; }
+}

@@ -1,0 +1,127 @@
+import test_tabs { BrowserTab, css, open_tab, wait }
+
+with test_tabs
+
+fn practising(expression: Str) -> BrowserTab {
+  tab = open_tab("/")
+  tab.click("Practise")
+  tab.type("Expression", expression)
+  tab
+}
+
+// Presses each of these buttons in turn.
+pub fn answer(tab: BrowserTab, labels: Str) {
+  for label in labels.split(',') { tab.click(label.trim()) }
+}
+
+fn text_of(tab: BrowserTab, selector: Str) -> Text { tab.texts(css(selector)).join(" | ") }
+
+test "right choices make the moves, and nothing shows before it's made" {
+  set_time_limit(120s)
+  tab = practising("1 + 2 * 3")
+  tab.click(css("summary"))
+  expect tab.count(css(".log td button")) == 0 and not tab.screen().contains("Play")
+  answer(tab, "Plant, Push, Plant")
+  expect tab.count(css(".planned, .bud")) == 0 and not tab.screen().contains("of 8")
+  expect text_of(tab, ".log td button") == "1 | 2 | 3" and text_of(tab, "#outcome dd") == "1 2"
+  expect tab.attribute("Step", "max") == "3" and tab.value("Step") == "3"
+
+  answer(tab, "Push, Plant, Pop, Pop")
+  expect text_of(tab, "#outcome dt") == "Postfix so far"
+  answer(tab, "Finish")
+  expect text_of(tab, "#outcome dd") == "(1 + (2 * 3)) | 1 2 3 * + | 7"
+}
+
+test "a wrong choice moves nothing, and is told why" {
+  set_time_limit(120s)
+  tab = practising("1 + 2 * 3")
+  answer(tab, "Plant, Push, Plant, Pop")
+  expect text_of(tab, ".count") == "Step 3" and text_of(tab, ".in-stack") == "+"
+  expect text_of(tab, ".reply")
+    == "Can't pop: * on level 4 binds tighter than + on level 2, so + has to wait on the stack."
+  answer(tab, "Plant")
+  expect text_of(tab, ".reply") == "Can't plant: * isn't a number or a name."
+  answer(tab, "Push")
+  expect text_of(tab, ".said") == "Step 4: missed What's the next move?"
+  expect text_of(tab, ".narration p").ends_with("So the new * goes on top, and will leave first.")
+}
+
+test "keys 1 to 6 choose, except in the field or while they're held" {
+  set_time_limit(120s)
+  tab = practising("max(1 + 2, -3)")
+  expect text_of(tab, ".count") == "Step 0" and tab.count(css(".reply")) == 0
+  tab.focus("Show me")
+  tab.key_down("2")
+  tab.key_repeat("2")
+  tab.key_up("2")
+  expect text_of(tab, ".count") == "Step 1" and tab.count(css(".reply")) == 0
+  for key in "1 2 1 3 4 2 1 3 3 5".words() { tab.press(key) }
+  expect text_of(tab, ".narration h2") == "Finish"
+
+  tab.type("Expression", "2 * (3 + 4)")
+  answer(tab, "Plant, Push, Push, Plant, Pop")
+  expect text_of(tab, ".reply").contains("the ( on top of the stack is a wall")
+  tab.press("6")
+  expect text_of(tab, ".reply").starts_with("Can't stop")
+}
+
+test "a mistake in the expression is the student's to find" {
+  set_time_limit(120s)
+  tab = practising("(1 + 2")
+  answer(tab, "Push, Plant, Push, Plant")
+  expect not tab.screen().contains("malformed")
+  answer(tab, "Stop")
+  expect text_of(tab, ".reply").ends_with("+ has to leave the stack first.")
+  answer(tab, "Pop, Finish")
+  expect text_of(tab, ".reply") == "Can't finish: ( is still on the stack."
+  answer(tab, "Stop")
+  expect text_of(tab, ".narration p") == "( is still on the stack, and no ) came to close it."
+}
+
+test "a token that can't be read isn't red until the Stop" {
+  set_time_limit(120s)
+  tab = practising("1 $ 1.2.3")
+  answer(tab, "Plant")
+  expect tab.count(css(".unreadable, .offender")) == 0
+  answer(tab, "Stop")
+  expect text_of(tab, ".offender") == "$"
+  tab.click("Watch")
+  expect tab.count(css(".unreadable")) == 2 and tab.screen().contains("malformed")
+}
+
+test "looking back takes no answer, and nothing goes past the latest step" {
+  set_time_limit(120s)
+  tab = practising("1 + 2 * 3")
+  answer(tab, "Plant, Push, Plant, Back, Back")
+  for key in 1..=6 { tab.press("{key}") }
+  expect text_of(tab, ".count") == "Step 1"
+    and tab.is_disabled("Push")
+    and tab.is_disabled("Show me")
+  tab.click("Last step")
+  for key in ["right", "p"] { tab.press(key) }
+  wait(5s)
+  expect text_of(tab, ".count") == "Step 3" and tab.is_disabled("Next")
+  answer(tab, "Push")
+  expect text_of(tab, ".said .badge") == "Step 4: right"
+}
+
+test "a link keeps the mode and no moves, and Watch keeps the step" {
+  set_time_limit(120s)
+  tab = practising("1 + 2 * 3")
+  answer(tab, "Plant, Push, Plant, Practise, Copy link")
+  friend = open_tab("/?{(tab.copied() else "").cut('?').1 else ""}", browser: "friend")
+  expect friend.value("Expression") == "1 + 2 * 3" and text_of(friend, ".count") == "Step 0"
+  expect text_of(friend, ".segmented [aria-pressed=true]") == "Practise"
+
+  tab.click("Watch")
+  tab.press("2")
+  expect text_of(tab, ".count") == "Step 3 of 8" and tab.count(css(".planned")) == 4
+  wait(1s)
+  expect not tab.address().contains("mode")
+  answer(tab, "Play, Practise")
+  wait(5s)
+  expect text_of(tab, ".count") == "Step 0" and tab.address().ends_with("&mode=practise")
+
+  tab.visit("/?expression=1%2B2&table=2244465lllllrl")
+  expect text_of(tab, ".segmented [aria-pressed=true]") == "Watch"
+}
