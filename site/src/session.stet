@@ -50,6 +50,7 @@ pub live differing_step: Int? = @lesson.known_difference()
 pub live mode: Mode = @lesson.mode()
 pub live attempt: Attempt? = @lesson.attempt
 pub live is_asking = @lesson.is_asking()
+pub live has_made_all = @attempt?.marks.size == @run.moves.size
 
 tested claim @tokens == tokens_of(@text)
 
@@ -76,6 +77,11 @@ pub fn answer(given: Answer) {
   if not @is_asking { return }
   @lesson.answer(given)
   @steps_taken += 1
+}
+
+pub fn try_again() {
+  enter(@text)
+  take_step(0)
 }
 
 pub fn change_table(changed: Priorities) {

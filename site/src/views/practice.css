@@ -1,4 +1,4 @@
-.question { display: grid; flex: 1 0 100%; grid-template-columns: minmax(0, 1fr); gap: 0.35rem; }
+.question { display: grid; flex: 1 0 100%; grid-template-columns: minmax(0, 1fr); gap: 0.35rem; outline: none; }
 
 /* A reply's height is reserved, so that the picture doesn't jump when one comes. */
 .said { display: grid; align-items: center; min-height: 1.75rem; }
@@ -7,6 +7,12 @@ p { margin: 0; }
 
 .choices { display: grid; grid-template-columns: repeat(6, minmax(0, 1fr)); gap: 0.25rem; }
 .choices button { padding-inline: 0; background: var(--value-tint); color: var(--value-ink); font-weight: 600; }
+
+.score, .review { display: flex; flex-wrap: wrap; align-items: center; }
+.score { gap: 0.25rem 0.75rem; }
+.score strong { font-size: 1.1rem; }
+.review button { width: 1.75rem; height: 24px; min-height: 0; text-align: center; }
+.review [aria-current] { background: var(--selected); }
 
 @media (max-width: 40rem) {
   .said { min-height: 3lh; font-size: 0.875rem; }

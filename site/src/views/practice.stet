@@ -1,4 +1,5 @@
 // What Practise adds to the controls.
+import icons { Icon }
 import ../attempt { Attempt, Mark }
 import ../choices { Choice }
 import ../session
@@ -11,8 +12,10 @@ table tone_of(mark: Mark) -> Literal {
 }
 
 pub view Question(attempt: Attempt) {
-  <div class="question">
-    <div class="said" role="status"><Prompt attempt={attempt}/></div>
+  <div class="question" tabindex="-1">
+    <div class="said" role="status">
+      if session.has_made_all { <Score attempt={attempt}/> } else { <Prompt attempt={attempt}/> }
+    </div>
     <div class="choices" role="group" aria-label="Your move">
       for choice in Choice.all {
         <button
@@ -46,5 +49,35 @@ view Prompt(attempt: Attempt) {
         "What's the next move?"
       }
     </p>
+  }
+}
+
+// This stays while the student looks back, so that each step to review is one press away.
+view Score(attempt: Attempt) {
+  <div class="score">
+    <strong>{attempt.score()}</strong>
+    <button class="primary small" on.click={session.try_again()}>
+      <Icon name={icons.rotate_ccw}/>"Try again"
+    </button>
+    <div class="review">
+      <Marked attempt={attempt} mark={:missed} title="Missed"/>
+      <Marked attempt={attempt} mark={:shown} title="Shown"/>
+    </div>
+  </div>
+}
+
+view Marked(attempt: Attempt, mark: Mark, title: Str) {
+  steps = attempt.steps_marked(mark)
+
+  if not steps.is_empty() { <span class="badge {tone_of(mark)}">{title}</span> }
+  for step in steps {
+    <button
+      class="link"
+      aria-label="{title} step {step}"
+      aria-current={if step == session.step { "step" }}
+      on.click={session.go_to(step)}
+    >
+      "{step}"
+    </button>
   }
 }

@@ -16,6 +16,8 @@ pub fn answer(tab: BrowserTab, labels: Str) {
 
 fn text_of(tab: BrowserTab, selector: Str) -> Text { tab.texts(css(selector)).join(" | ") }
 
+fn score(tab: BrowserTab) -> Text { text_of(tab, ".score strong, .review > *") }
+
 test "right choices make the moves, and nothing shows before it's made" {
   set_time_limit(120s)
   tab = practising("1 + 2 * 3")
@@ -30,6 +32,7 @@ test "right choices make the moves, and nothing shows before it's made" {
   expect text_of(tab, "#outcome dt") == "Postfix so far"
   answer(tab, "Finish")
   expect text_of(tab, "#outcome dd") == "(1 + (2 * 3)) | 1 2 3 * + | 7"
+  expect score(tab) == "8 of 8 right first time"
 }
 
 test "a wrong choice moves nothing, and is told why" {
@@ -76,6 +79,7 @@ test "a mistake in the expression is the student's to find" {
   expect text_of(tab, ".reply") == "Can't finish: ( is still on the stack."
   answer(tab, "Stop")
   expect text_of(tab, ".narration p") == "( is still on the stack, and no ) came to close it."
+  expect score(tab) == "4 of 6 right first time | Missed | 5 | 6"
 }
 
 test "a token that can't be read isn't red until the Stop" {
@@ -124,4 +128,28 @@ test "a link keeps the mode and no moves, and Watch keeps the step" {
 
   tab.visit("/?expression=1%2B2&table=2244465lllllrl")
   expect text_of(tab, ".segmented [aria-pressed=true]") == "Watch"
+}
+
+test "the score counts first answers, and leads to each missed or shown step" {
+  set_time_limit(120s)
+  tab = practising("1 + 2 * 3")
+  answer(tab, "Plant, Push, Plant, Pop, Plant, Push, Show me, Pop, Pop")
+  expect score(tab) == ""
+  answer(tab, "Finish, Missed step 4")
+  expect text_of(tab, ".narration h2") == "Push *"
+  answer(tab, "Shown step 5")
+  expect text_of(tab, ".narration h2") == "Plant 3 as a tree"
+  expect score(tab) == "6 of 8 right first time | Missed | 4 | Shown | 5"
+}
+
+test "Try again, typing and an example each start a fresh attempt" {
+  set_time_limit(120s)
+  tab = practising("-3 ^ 2")
+  for _ in 0..7 { tab.click("Show me") }
+  for way in ["Try again", "typing", "-3 ^ 2"] {
+    if way == "typing" { tab.type("Expression", "-3 ^ 2") } else { tab.click(way) }
+    expect text_of(tab, ".count") == "Step 0" and score(tab) == "" and tab.is_disabled("Next")
+    answer(tab, "Push, Plant, Push, Plant, Pop, Pop, Stop, Show me")
+    expect score(tab) == "6 of 7 right first time | Missed | 7"
+  }
 }
