@@ -1,4 +1,4 @@
-// What the latest change to the table did.
+// What the latest change to the table did. In Practise, the two readings would give the tree away.
 import icons { Icon }
 import ../frames { Frame, record }
 import ../run { Outcome }
@@ -17,12 +17,20 @@ pub view Comparison() {
         <button class="link" on.click={session.go_to(step)}>"step {step}"</button>
       } else if session.tokens.is_empty() {
         "No steps to compare"
+      } else if session.mode is :practise {
+        "No difference so far"
       } else {
         "No difference"
       }
     </h2>
     <div class="panel padded">
-      if session.differing_step is some(step) {
+      if session.mode is :practise {
+        if session.differing_step is some(step) {
+          <p class="muted">"This table decides step {step} differently. Earlier marks are kept."</p>
+        } else if not session.tokens.is_empty() {
+          <p class="muted">"The steps that you've made are the same under both tables."</p>
+        }
+      } else if session.differing_step is some(step) {
         <Side title="Before" frame={record(earlier)[step]} outcome={earlier.outcome}/>
         <Side title="Now" frame={session.frames[step]} outcome={session.run.outcome}/>
       } else if not session.tokens.is_empty() {

@@ -78,6 +78,8 @@ pub view Narration() {
           <span class="badge primary above-comparison">
             "First difference: step {session.step}"
           </span>
+        } else if session.is_asking and session.differing_step == session.step + 1 {
+          <span class="badge primary">"First difference: step {session.step + 1}"</span>
         }
       </div>
       if session.mode is :practise and session.step == 0 {

@@ -153,3 +153,48 @@ test "Try again, typing and an example each start a fresh attempt" {
     expect score(tab) == "6 of 7 right first time | Missed | 7"
   }
 }
+
+test "a table that alters a step that's been made asks for it again" {
+  set_time_limit(120s)
+  tab = practising("8 - 3 - 2")
+  answer(tab, "Plant, Show me, Plant, Pop, Push, Plant, Level 2 groups left")
+  expect text_of(tab, "#comparison h2") == "First difference: step 4"
+  expect text_of(tab, ".count") == "Step 3" and tab.count(css(".version")) == 0
+  answer(tab, "Push, Plant, Pop, Pop, Finish")
+  expect text_of(tab, "dd") == "(8 - (3 - 2)) | 8 3 2 - - | 7"
+  expect score(tab) == "7 of 8 right first time | Shown | 2"
+}
+
+test "a difference that's still to come isn't told until its step is made" {
+  set_time_limit(120s)
+  tab = practising("1 + 2 * 3")
+  answer(tab, "Plant, Push, Plant, Level 6 groups right")
+  with_none_coming = text_of(tab, "#comparison > *, .narration")
+  answer(tab, "Maths, Pop, Left to right")
+  expect text_of(tab, "#comparison h2") == "No difference so far" and tab.count(css(".reply")) == 0
+  expect text_of(tab, "#comparison > *, .narration") == with_none_coming
+  answer(tab, "Pop")
+  expect text_of(tab, "#comparison h2") == "First difference: step 4"
+  answer(tab, "Push, Plant, Pop, Finish")
+  expect text_of(tab, "dd") == "((1 + 2) * 3) | 1 2 + 3 * | 9"
+  expect score(tab) == "7 of 8 right first time | Missed | 4"
+}
+
+test "a What if loses its step for good, and Watch's comparison doesn't follow into Practise" {
+  set_time_limit(120s)
+  tab = practising("1 + 2 * 3")
+  answer(tab, "Plant, Push, Plant, Show me, Stop, What if their levels swapped?")
+  expect text_of(tab, ".narration .badge") == "First difference: step 4"
+  expect text_of(tab, ".count") == "Step 3" and tab.count(css(".reply")) == 0
+  answer(tab, "Switch back")
+  expect text_of(tab, "#comparison h2") == "No difference so far" and tab.is_disabled("Next")
+  answer(tab, "Push, Plant, Pop, Pop, Finish")
+  expect score(tab) == "8 of 8 right first time"
+
+  answer(tab, "Left to right")
+  expect score(tab) == "" and tab.is_enabled("Pop")
+  answer(tab, "Watch")
+  expect tab.count(css(".version")) == 2
+  answer(tab, "Practise")
+  expect tab.count(css("#comparison")) == 0
+}
