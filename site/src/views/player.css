@@ -47,5 +47,6 @@ select { width: auto; }
 @media (max-width: 40rem) {
   .badge { position: absolute; top: calc(100% + 2px); left: 4rem; z-index: 1; }
   .narration { position: relative; flex-direction: column; align-items: start; min-height: 10.75rem; }
+  .practising p { max-height: 5.3lh; padding-block: 1px; overflow-y: auto; }
   .controls { column-gap: 0.25rem; padding-inline: 0.5rem; }
 }

@@ -69,7 +69,11 @@ view PlayButton() {
 }
 
 pub view Narration() {
-  <div class="narration" class.stopped={session.frame.move is some(:stop(_))}>
+  <div
+    class="narration"
+    class.practising={session.mode is :practise}
+    class.stopped={session.frame.move is some(:stop(_))}
+  >
     <div role="status">
       <div class="row">
         <h2><Prose text={session.frame.action}/></h2>

@@ -5,6 +5,10 @@
 p { margin: 0; }
 .reply { color: var(--destructive); }
 
+.levels { display: flex; flex-wrap: wrap; gap: 2px 4px; margin: 0; padding: 0; list-style: none; font-size: 13px; }
+.levels li { margin: 0; padding-inline: 0.35em; border-radius: 6px; background: var(--operator-tint); color: var(--operator-ink); }
+.levels code { padding: 0; background: none; color: var(--foreground); font-size: inherit; font-weight: 700; word-spacing: -0.3em; }
+
 .choices { display: grid; grid-template-columns: repeat(6, minmax(0, 1fr)); gap: 0.25rem; }
 .choices button { padding-inline: 0; background: var(--value-tint); color: var(--value-ink); font-weight: 600; }
 

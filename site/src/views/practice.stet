@@ -2,6 +2,7 @@
 import icons { Icon }
 import ../attempt { Attempt, Mark }
 import ../choices { Choice }
+import ../priorities { Operator, top_level }
 import ../session
 import ./prose { Prose }
 
@@ -16,6 +17,7 @@ pub view Question(attempt: Attempt) {
     <div class="said" role="status">
       if session.has_made_all { <Score attempt={attempt}/> } else { <Prompt attempt={attempt}/> }
     </div>
+    if not session.has_made_all { <TableSummary/> }
     <div class="choices" role="group" aria-label="Your move">
       for choice in Choice.all {
         <button
@@ -50,6 +52,21 @@ view Prompt(attempt: Attempt) {
       }
     </p>
   }
+}
+
+// The ladder is out of sight on a phone, and may be on a laptop.
+view TableSummary() {
+  <ul class="levels" aria-label="Priorities, tightest first">
+    for level in List.filled_by(top_level, rung => top_level - rung) {
+      operators = Operator.all.filter(operator => session.priorities.level(operator) == level)
+      if operators.is_empty() { continue }
+      <li>
+        <span class="wide-only">"Level "</span>"{level} "
+        <code>{operators.map(operator => operator.symbol).join(" ")}</code>
+        " {session.priorities.grouping(level).name}"
+      </li>
+    }
+  </ul>
 }
 
 // This stays while the student looks back, so that each step to review is one press away.

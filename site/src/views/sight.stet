@@ -41,8 +41,12 @@ task follow_steps {
   run while session.steps_taken > 0
   restart on session.steps_taken
 
+  controls = page.rect(".controls") else return
   await settle()
   player = page.rect("#player") else return
+
+  // If what's above the controls has grown or shrunk, this keeps them under the pointer.
+  window.scroll_by(0, player.y + player.height - (controls.y + controls.height))
   if player.height > window_height() {
     Window.scroll_to("player")
   } else {

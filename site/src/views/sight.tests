@@ -1,5 +1,6 @@
 // What a student can see without scrolling by hand.
 import test_tabs { BoundingBox, BrowserTab, css, open_blank_tab, open_tab, wait }
+import ./practice { answer }
 
 with test_tabs
 
@@ -223,4 +224,61 @@ fn Visit.expect_verdict(self, verdict: Str) {
     if seen[0] == targets[0] { @tab.click(css("#comparison h2 button")) }
     @expect_move_in_sight()
   }
+}
+
+// Besides the move, that's the choices, the reply or the score, and the table while a move is
+// asked.
+fn Visit.expect_question_in_sight(self) {
+  for part in [".choices", ".said"] { @expect_in_sight(css(part)) }
+  if @tab.is_enabled("Show me") { @expect_in_sight(css(".levels")) }
+  @expect_move_in_sight()
+}
+
+test "a reply is in sight with its two operators, the choices and the table" {
+  set_time_limit(120s)
+  visit = Visit(each(Screen.all))
+  answer(visit.tab, "Practise, Plant, Push, Plant, Push, Plant, Push, Plant, Push")
+  expect visit.tab.has_text(css(".reply"), "^ on level 6 binds tighter than - on level 2")
+  expect visit.move() == ["Plant 2 as a tree", "-", "^", "2"]
+  expect visit.tab.texts(css(".levels li")).map(level => level.replace("Level ", ""))
+    == ["6 ^ right", "5 neg left", "4 * / % left", "2 + - left"]
+  visit.expect_question_in_sight()
+
+  // The first two of these keys are wrong.
+  for (distance, key) in [(9000.0, "1"), (-9000.0, "2"), (9000.0, "3"), (-9000.0, "3")] {
+    visit.tab.scroll_by(css("h1"), 0.0, distance)
+    visit.tab.press(key)
+    visit.expect_question_in_sight()
+  }
+
+  visit.tab.click("What if their levels swapped?")
+  visit.expect_in_sight(css(".narration .badge", text: "First difference: step 4"))
+  visit.expect_question_in_sight()
+}
+
+// These have the longest reason, the longest reply and the most steps to review.
+test "the choices stay under the pointer, and each answer is in sight, however long the words" {
+  set_time_limit(240s)
+  visit = Visit(each(Screen.all))
+  tab = visit.tab
+  tab.visit("/?expression=&table=1234567rrrrrrr&mode=practise")
+  tab.paste(
+    "Expression",
+    each("1 + {"w".repeat(200)} {"w".repeat(90)}", "({"-".repeat(21)}1) {"w".repeat(275)}"),
+  )
+  start = tab.bounding_box(css(".choices")).y
+  var step = 0
+  while tab.is_enabled("Show me") {
+    for button in ["Finish", "Show me"] {
+      tab.click(button)
+      expect (tab.bounding_box(css(".choices")).y - start).abs() < 1.0
+      if step < 4 or step % 22 == 0 or tab.is_disabled("Show me") {
+        visit.expect_question_in_sight()
+      }
+    }
+
+    step += 1
+  }
+
+  visit.expect_in_sight(css(".score strong"))
 }
