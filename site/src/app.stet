@@ -12,6 +12,7 @@ import ./views/forms { Outcome }
 import ./views/ladder { Ladder }
 import ./views/log { StepLog }
 import ./views/player { Controls, Narration }
+import ./views/sight
 import ./views/stage { Stage }
 
 type Shortcut = back | next | play | choose(Choice)
@@ -112,9 +113,10 @@ view Parse() {
     <div id="player">
       <Narration/>
       <Stage/>
+      if sight.are_forms_raised { <Outcome/> }
       <Controls/>
     </div>
-    <Outcome/>
+    if not sight.are_forms_raised { <Outcome/> }
   </section>
   <details class="panel">
     <summary>"All the steps"</summary>

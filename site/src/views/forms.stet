@@ -5,7 +5,9 @@ import ./formula { Bracketed, Formula }
 
 // What the parse has come to. The postfix form grows with the trees, and the rest wait for the end.
 pub view Outcome() {
-  <div id="outcome" class="outcome">
+  size = if session.is_finished { session.text.size } else { 0 }
+
+  <div id="outcome" class="outcome" class.long={size > 40} class.longest={size > 100}>
     match session.run.outcome {
       :parsed(tree) if session.is_finished => <Forms tree={tree}/>
       :stopped(_, _) if session.mode is :watch => {

@@ -50,3 +50,8 @@ select { width: auto; }
   .practising p { max-height: 5.3lh; padding-block: 1px; overflow-y: auto; }
   .controls { column-gap: 0.25rem; padding-inline: 0.5rem; }
 }
+
+/* When the forms crowd a phone, it's the top of the picture that gives way, and not the reason. */
+@media (max-width: 40rem) and (min-height: 36rem) {
+  .crowded { position: sticky; top: 0; z-index: 2; min-height: 0; }
+}

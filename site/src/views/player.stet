@@ -4,6 +4,7 @@ import ../priorities { Operator, Priorities }
 import ../session
 import ./practice { Question }
 import ./prose { Prose }
+import ./sight
 
 pub view Controls() {
   <div class="controls">
@@ -72,6 +73,7 @@ pub view Narration() {
   <div
     class="narration"
     class.practising={session.mode is :practise}
+    class.crowded={sight.are_forms_raised}
     class.stopped={session.frame.move is some(:stop(_))}
   >
     <div role="status">

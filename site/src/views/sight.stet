@@ -9,6 +9,10 @@ import ../session
 pub var room_width = 800
 pub var room_height = 600
 
+// At the finish, the forms go above the controls if the window has no room for them below.
+var has_room_below = true
+pub live are_forms_raised = session.is_finished and not @has_room_below
+
 fn measure() {
   narration = page.rect(".narration") else return
   controls = page.rect(".controls") else return
@@ -41,18 +45,32 @@ task follow_steps {
   run while session.steps_taken > 0
   restart on session.steps_taken
 
-  controls = page.rect(".controls") else return
+  controls_bottom = bottom_of(page.rect(".controls") else return)
   await settle()
+  if session.is_finished { await place_forms(controls_bottom) }
   player = page.rect("#player") else return
 
   // If what's above the controls has grown or shrunk, this keeps them under the pointer.
-  window.scroll_by(0, player.y + player.height - (controls.y + controls.height))
-  if player.height > window_height() {
-    Window.scroll_to("player")
+  window.scroll_by(0, bottom_of(player) - controls_bottom)
+  if player.height <= window_height() {
+    Window.scroll_into_view(
+      if session.is_finished and not @are_forms_raised { "parse" } else { "player" }
+    )
+  } else if session.is_finished {
+    window.scroll_by(0, bottom_of(page.rect("#player") else return) - window_height())
   } else {
-    Window.scroll_into_view("player")
+    Window.scroll_to("player")
   }
 }
+
+fn place_forms(controls_bottom: F64) {
+  forms = page.rect("#outcome") else return
+  whole = page.rect("#parse") else return
+  @has_room_below = max(controls_bottom + forms.height, whole.height) < window_height()
+  await next_draw()
+}
+
+fn bottom_of(box: page.Rect) -> F64 { box.y + box.height }
 
 // On a phone the picture is above the table, and a change in its height could push the table and
 // its comparison out of the window.

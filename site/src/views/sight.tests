@@ -19,8 +19,10 @@ const readable_height = 31.4
 
 type Visit { tab: BrowserTab, screen: Screen }
 
-fn Visit.new(screen: Screen) -> Visit {
-  tab = open_tab("/")
+fn Visit.new(screen: Screen, has_touch: Bool = false) -> Visit {
+  tab = open_blank_tab()
+  if has_touch { tab.add_touch_screen() }
+  tab.visit("/")
   tab.set_reduced_motion(true)
   tab.resize(screen.width, screen.height)
   Visit { tab, screen }
@@ -281,4 +283,63 @@ test "the choices stay under the pointer, and each answer is in sight, however l
   }
 
   visit.expect_in_sight(css(".score strong"))
+}
+
+fn Visit.expect_forms_in_sight(self) {
+  for row in 1..=3 { @expect_in_sight(css("#outcome dd:nth-of-type({row})")) }
+  forms = @tab.bounding_box(css("#outcome dl"))
+  for cover in [".narration", ".controls"] {
+    expect not forms.overlaps(@tab.bounding_box(css(cover)))
+  }
+
+  @expect_move_in_sight()
+}
+
+test "at the finish, the forms and the value are in sight with the controls" {
+  set_time_limit(120s)
+  visit = Visit(each(Screen.all))
+  tab = visit.tab
+  answer(tab, "Practise, Plant, Watch, Last step")
+  expect tab.texts(css("#outcome dd")) == [
+    "((1 + (2 * (3 ^ 2))) - (abs((-4)) / (7 - 5)))",
+    "1 2 3 2 ^ * + 4 neg abs:1 7 5 - / -",
+    "17",
+  ]
+  visit.expect_forms_in_sight()
+  for expression in ["1", "1{"+1".repeat(12)}", "{"-".repeat(24)}{"w".repeat(276)}"] {
+    tab.type("Expression", "")
+    tab.paste("Expression", expression)
+    tab.click("Last step")
+    visit.expect_forms_in_sight()
+    for distance in [-9000.0, 9000.0] {
+      tab.scroll_by(css("h1"), 0.0, distance)
+      tab.press("right")
+      visit.expect_forms_in_sight()
+    }
+  }
+}
+
+test "the longest forms are in sight with the longest score" {
+  set_time_limit(240s)
+  visit = Visit(each(Screen.laptop, Screen.phone), has_touch: true)
+  tab = visit.tab
+  tab.visit("/?expression={"-".repeat(24)}{"w".repeat(each(16, 76, 276))}&mode=practise")
+  tab.press("6")
+  for _ in 0..50 { tab.click("Show me") }
+  visit.expect_forms_in_sight()
+  visit.expect_in_sight(css(".score strong", text: "0 of 50 right first time"))
+}
+
+test "Back stays under the pointer as the forms come and go, in a window of any height" {
+  set_time_limit(120s)
+  tab = Visit(:desktop).tab
+  for height in [650, 720, 800, 1200] {
+    tab.resize(1280, height)
+    answer(tab, "8 - 3 - 2, Next")
+    start = tab.bounding_box("Back").y
+    for button in ["Last step", "Back"] {
+      tab.click(button)
+      expect (tab.bounding_box("Back").y - start).abs() < 1.0
+    }
+  }
 }
