@@ -114,3 +114,13 @@ test "a change loses the miss on a later step, and switching back brings no mark
   expect mine.score() == "1 of 4 right first time" and mine.steps_marked(:shown) == [1, 2, 3]
   expect lesson.known_difference() == 4
 }
+
+test "the widest and the deepest expressions that fit can be missed at their last step" {
+  set_time_limit(120s)
+  var lesson = practice_on(each("-1" + "+1".repeat(149), "-".repeat(299) + "1"))
+  steps = lesson.run.moves.size
+  for step in 1..steps { lesson.answer(:choose(named_by(lesson.frames[step].action))) }
+  lesson.answer(:choose(:stop))
+  lesson.answer(:choose(:finish))
+  expect lesson.attempt?.score() == "{steps - 1} of {steps} right first time"
+}

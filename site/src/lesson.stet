@@ -62,13 +62,7 @@ pub fn Lesson.is_asking(self) -> Bool {
 
 // The first step that differs, unless that would tell of one that the student hasn't come to.
 pub fn Lesson.known_difference(self) -> Size? {
-  claim result is none or result == @differing_step
-  claim (result is none)
-    == (@differing_step is not some(_)
-      or (@attempt is some(mine)
-        and @differing_step is some(first)
-        and first > mine.marks.size
-        and first > mine.made_before_change))
+  claim result == @differing_step or (result is none and @attempt is not none)
 
   step = try @differing_step
   answers = @attempt else return step
@@ -100,6 +94,9 @@ pub fn Lesson.answer(edit self, given: Answer) {
         and not after.has_missed
     }
   }
+
+  // The harm would be for an answer to let slip that a later step differs.
+  claim @known_difference() == old @known_difference() or @known_difference() == some(@step)
 
   if not @is_asking() { return }
   var answers = @attempt else never

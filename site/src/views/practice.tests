@@ -198,3 +198,8 @@ test "a What if loses its step for good, and Watch's comparison doesn't follow i
   answer(tab, "Practise")
   expect tab.count(css("#comparison")) == 0
 }
+
+test "random use doesn't break Practise" {
+  set_time_limit(240s)
+  open_tab("/?expression=1-2-3&mode=practise").run_random_steps(60)
+}
