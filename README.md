@@ -1,8 +1,8 @@
 # From Expression to Tree
 
 A web page that parses arithmetic by the shunting-yard method, one move at a time, and shows how a
-table of priorities decides the shape of the tree. It has no server. It's written in Stet, whose
-pages are experimental, and it has only been tried in Chromium.
+table of priorities decides the shape of the tree. A student can watch the moves or make them. It has
+no server. It's written in Stet, whose pages are experimental, and it has only been tried in Chromium.
 
     stet run --watch      # serves the page, and needs Node 22.15 or later
     stet test --scripts   # the page tests need Chromium
@@ -25,7 +25,8 @@ pages are experimental, and it has only been tried in Chromium.
   each with all its operators and its grouping, or regroups a tie's level. The first step that differs
   can be an earlier one.
 - The last step gives the fully bracketed form, the postfix form and the value, in sight with the
-  controls, even if some of the picture then isn't.
+  controls. If the window has no room below those, the forms go above them, and the top of the picture
+  gives way. Long forms are set smaller.
 - **Copy link** shares the expression, the table and the mode. A link with no mode opens in Watch.
 
 ## Practising
@@ -46,6 +47,14 @@ All of that is **Watch**. In **Practise**, the student makes the moves, from ste
   marks stay. Either way the reply goes, and the two readings aren't shown.
 - An answer brings into sight what a step does, with the choices, the reply and a summary of the table.
   The choices stay under the pointer.
+
+The ticket left these open:
+
+- A wrong choice and then **Show me** is a miss. A key that's held down answers once.
+- "No difference so far" becomes "First difference: step N" once the student has made such a step.
+- Switching to Practise forgets the last change of table, as a fresh attempt does.
+- A token that can't be read is colored as a number or an operator, until the Stop at it.
+- A reply cuts a long name as the picture does. On a phone, a reason of over five lines scrolls.
 
 ## The rules that it keeps
 
@@ -68,18 +77,27 @@ whose terms are in `rules/`, all under `site/src`.
    operator, the rival and the number of arguments that it really dealt with. Its frame marks those
    tokens, and has that move's heading and reason, which are never empty. (`yard.stet`,
    `frames.stet`, `reasons.stet`)
-5. **A change to the table jumps to the first step that differs.** There one table pops an operator,
-   and the other pushes its rival. If no step differs, the step stays as it was, and for a valid
-   expression that happens just when the tree is unchanged. Whatever a handler does, the step is one
-   of the frames. (`lesson.stet`, `difference.stet`)
+5. **In Watch, a change to the table jumps to the first step that differs.** There one table pops an
+   operator, and the other pushes its rival. If no step differs, the step stays as it was, and for a
+   valid expression that happens just when the tree is unchanged. Whatever a handler does, the step is
+   one of the frames. (`lesson.stet`, `difference.stet`)
 6. **An edit to the table does what it says.** Moving an operator moves no other, and regroups no
    level that's in use. Regrouping a level changes nothing else. A "What if" table reverses the choice
    between its two operators, just by swapping their two levels whole or regrouping the one that they
    share. After a swap, operators that tied still tie, and each groups as it did. (`priorities.stet`)
+7. **Practise accepts just one of the six choices at each step, and makes Watch's move.** It's the choice
+   that names what then happens to the input and the stack. Any other moves nothing, and gets a reply
+   that's worded from the yard at that step. An answer from an earlier step changes nothing.
+   (`choices.stet`, `lesson.stet`)
+8. **Practise is never at a step that hasn't been made.** Its verdict on a change names a step only if
+   that had been made, before the change or since. (`lesson.stet`)
+9. **Each step that's been made has one mark, from its first answer, and the score counts those.** Looking
+   back changes none. A change of table loses just the marks from the first step that differs, and keeps
+   none for a move that the new table doesn't make. (`lesson.stet`, `attempt.stet`)
 
 ### Where the proofs stop
 
-They begin with tokens and end with frames. These are only tested:
+They begin with tokens and end with frames and marks. These are only tested:
 
 - **Where the text is cut into tokens,** by examples, and by losing no character of generated text.
 - **That the grammar is the usual one, and the bracketed and postfix forms.** Both forms, and the
@@ -89,6 +107,10 @@ They begin with tokens and end with frames. These are only tested:
   trees (`tree.tests`).
 - **The words.** Headings, the reasons that cite the table, the `neg` labels and the postfix so far are
   compared with what moved between two frames (`onlooker.tests`). Most other reasons have examples.
+- **That a reply is true,** by an example of each. On generated and damaged expressions, a reply cites the
+  table just when that decides, and doesn't depend on what follows the next token (`replies.tests`).
+- **That Practise draws nothing of a later step,** such as the dotted tree, the total or the mistake
+  (`views/practice.tests`). The picture's size and spacing do come from the whole parse.
 - **The value and its ≈,** by examples, by whole numbers of each length, and by arithmetic that undoes
   itself on generated numbers.
 - **The ready-made tables and the links,** mostly by examples.
@@ -97,14 +119,16 @@ They begin with tokens and end with frames. These are only tested:
 - **That each move is in sight,** uncovered and in letters of 12 pixels or more. That's tested at
   1366x650, 1280x800 and 390x800, on awkward expressions of up to 25 tokens (`views/sight.tests`), and
   for the layout alone on generated expressions, tables and sizes (`layout.tests`). The verdict on a
-  change is tested at those sizes too, for each way to change the table.
-- **That making frames and drawing them never panics.** Indexes and the depth of recursion are checked
-  at run time there, and the widest and deepest expressions that fit are tested. Rules 4 and 5, and the
-  last sentence of rule 1, are about the calls that return.
+  change is tested at those sizes too, for each way to change the table. So are the choices, the reply,
+  the score and the forms. A name of hundreds of double-width letters may still overfill a phone.
+- **That making frames and replies, and drawing them, never panics.** Indexes and the depth of recursion
+  are checked at run time there, and the widest and deepest expressions that fit are tested. Rules 4, 5
+  and 7 to 9, and the last sentence of rule 1, are about the calls that return.
 - **That the page's JavaScript does what the source says.** No proof covers the compiler, which has a
   fault that's described below. `site/test/javascript.sh` runs the short expressions and the tests of
-  the words as JavaScript. `session.tests` compares the page with the native build at every kind of
-  move and of mistake, and over 48 changes of table.
+  the words as JavaScript, and `practice_javascript.sh` those of the marks and the replies.
+  `session.tests` compares the page with the native build at every kind of move and of mistake, and over
+  48 changes of table.
 
 ## Other rules and limits
 
@@ -147,6 +171,8 @@ steps, extra/zoomable for wide trees, and the shortcuts, tooltips and toasts. It
 - a toast for the verdict on a change, since it would cover a phone's controls and then go away.
 - extra/zoomable for following a move, since it pans the whole picture, and the input and the stack have
   to stay.
+- widgets/tabs for Watch and Practise, since the mode changes the whole page and has no panel of its own.
+  The switch is the look's segmented buttons.
 - extra/diff_view, which compares files and documents. Two short forms are easier to read whole.
 
 In this version of Stet, `x == some(:case)` can be wrongly true in a page's build, though it's right
