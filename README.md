@@ -126,7 +126,7 @@ They begin with tokens and end with frames and marks. These are only tested:
   and 7 to 9, and the last sentence of rule 1, are about the calls that return.
 - **That the page's JavaScript does what the source says.** No proof covers the compiler, which has a
   fault that's described below. `site/test/javascript.sh` runs the short expressions and the tests of
-  the words as JavaScript, and `practice_javascript.sh` those of the marks and the replies.
+  the words as JavaScript, and the two scripts beside it those of the values, marks and replies.
   `session.tests` compares the page with the native build at every kind of move and of mistake, and over
   48 changes of table.
 
