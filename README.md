@@ -8,6 +8,13 @@ no server. It's written in Stet, whose pages are experimental, and it has only b
     stet test --scripts   # the page tests need Chromium
     stet prove
 
+## An open question
+
+Should **Copy the steps** give the whole working partway through an attempt in Practise? Its ticket asks
+for the steps "to the end" in both modes. But Practise must never show a step that the student hasn't
+made, or its result, and that ticket doesn't lift the rule. So the rule is kept, and an unfinished
+attempt copies just the steps made. Watch always copies them all.
+
 ## Using it
 
 - Type an expression or pick an example. Press **Play**, or step with ← and →. Each token travels
@@ -28,6 +35,9 @@ no server. It's written in Stet, whose pages are experimental, and it has only b
   controls. If the window has no room below those, the forms go above them, and the top of the picture
   gives way. Long forms are set smaller.
 - **Copy link** shares the expression, the table and the mode. A link with no mode opens in Watch.
+- **Copy the steps**, beside "All the steps", copies the working as plain text, whichever step is showing.
+  It has a line each for the expression as typed, the levels in use and every step. Then come the two forms
+  and the value, or the Stop's reason. Long names are whole. Copying changes nothing, and Play goes on.
 
 ## Practising
 
@@ -47,9 +57,9 @@ All of that is **Watch**. In **Practise**, the student makes the moves, from ste
   marks stay. Either way the reply goes, and the two readings aren't shown.
 - An answer brings into sight what a step does, with the choices, the reply and a summary of the table.
   The choices stay under the pointer.
-
-The ticket left these open:
-
+- **Copy the steps** ends each step's line with its mark, and adds a last line with the score. Until Finish
+  or Stop has been made, it copies just the steps made and their score, which starts at "0 of 0", with no
+  forms, value or Stop's reason.
 - A wrong choice and then **Show me** is a miss. A key that's held down answers once.
 - "No difference so far" becomes "First difference: step N" once the student has made such a step.
 - Switching to Practise forgets the last change of table, as a fresh attempt does.
@@ -155,6 +165,8 @@ They begin with tokens and end with frames and marks. These are only tested:
   a whole number within ±1000. Rounding can then build up, so `tan(pi / 2)` is ≈ a huge number.
 - An expression can have up to 300 characters. In the picture, a token that's over 14 columns wide loses
   its middle. A step's heading scrolls if it takes over three lines.
+- A pasted character that an editor would take for a line break, such as U+2028, is a blank to the parser,
+  and a space in the copied steps.
 - Tokens are drawn from left to right in any alphabet. Only the field follows the browser's order.
 - Only the expression, the table and the mode are kept, in the address. An example replaces what's typed
   for good, and **Switch back** remembers one table, until the next typing. A reload loses the last
