@@ -41,6 +41,23 @@ pub fn Priorities.level(self, operator: Operator) -> Level { @levels[Int(operato
 
 pub fn Priorities.grouping(self, level: Level) -> Grouping { @groupings[level - 1] }
 
+// The tightest comes first.
+pub fn Priorities.levels_in_use(self) -> List<Level> {
+  var found = List<Level>()
+  for level in reverse 1..=top_level {
+    if @levels.has(level) { found.push(level) }
+  }
+
+  found
+}
+
+pub fn Priorities.symbols_on(self, level: Level) -> Text {
+  Operator.all
+    .filter(operator => @level(operator) == level)
+    .map(operator => operator.symbol)
+    .join(" ")
+}
+
 fn Priorities.with_level(self, operator: Operator, level: Level) -> Priorities {
   claim every other: Operator {
     result.level(other) == if other == operator { level } else { @level(other) }

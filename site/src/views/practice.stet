@@ -2,7 +2,6 @@
 import icons { Icon }
 import ../attempt { Attempt, Mark }
 import ../choices { Choice }
-import ../priorities { Operator, top_level }
 import ../session
 import ./prose { Prose }
 
@@ -57,12 +56,10 @@ view Prompt(attempt: Attempt) {
 // The ladder is out of sight on a phone, and may be on a laptop.
 view TableSummary() {
   <ul class="levels" aria-label="Priorities, tightest first">
-    for level in List.filled_by(top_level, rung => top_level - rung) {
-      operators = Operator.all.filter(operator => session.priorities.level(operator) == level)
-      if operators.is_empty() { continue }
+    for level in session.priorities.levels_in_use() {
       <li>
         <span class="wide-only">"Level "</span>"{level} "
-        <code>{operators.map(operator => operator.symbol).join(" ")}</code>
+        <code>{session.priorities.symbols_on(level)}</code>
         " {session.priorities.grouping(level).name}"
       </li>
     }

@@ -1,0 +1,57 @@
+// The working as plain text, for a student to keep or hand in.
+import ./frames { Frame, token_labels }
+import ./lesson { Lesson }
+import ./priorities { Priorities }
+import ./value { describe }
+
+// `expression` is the text that the lesson's tokens were cut from.
+pub fn write(expression: Str, lesson: Lesson) -> Text { lines(expression, lesson).join("\n") }
+
+fn lines(expression: Str, lesson: Lesson) -> List<Text> {
+  labels = token_labels(lesson.run.tokens, lesson.frames)
+  var found: List<Text> = [expression_line(expression), priorities_line(lesson.run.priorities)]
+  for step in 1..=lesson.run.moves.size { found.push(step_line(step, lesson.frames[step], labels)) }
+  found.append(ending(lesson))
+  found
+}
+
+// The field keeps these blanks if they're pasted, and an editor would start a new line at each.
+fn expression_line(expression: Str) -> Text {
+  var line = "Expression: "
+  for character in expression.chars {
+    is_break = character is '\n'..='\r' | '\u{85}' | '\u{2028}' | '\u{2029}'
+    line.push_char(if is_break { ' ' } else { character })
+  }
+
+  line
+}
+
+fn priorities_line(priorities: Priorities) -> Text {
+  levels = priorities.levels_in_use()
+    .map(level => "{level} {priorities.symbols_on(level)} {priorities.grouping(level).name}")
+  "Priorities: {levels.join("; ")}"
+}
+
+fn step_line(step: Int, frame: Frame, labels: [Text]) -> Text {
+  stack = or_empty(frame.stack_text(labels))
+  "{step}. {plain(frame.action)} | stack: {stack} | trees: {or_empty(frame.postfix)}"
+}
+
+fn ending(lesson: Lesson) -> List<Text> {
+  tokens = lesson.run.tokens
+  match lesson.run.outcome {
+    :parsed(tree) => [
+      "Bracketed: {tree.bracketed(tokens)}",
+      "Postfix: {tree.postfix(tokens)}",
+      "Value: {describe(tree, tokens)}",
+    ]
+    :stopped(_, _) => ["Stopped: {plain(lesson.frames[lesson.run.moves.size].reason)}"]
+  }
+}
+
+fn or_empty(row: Str) -> Str {
+  if row.is_empty() { "(empty)" } else { row }
+}
+
+// Backticks only mark what the page draws as code. One that was typed is called "the backtick".
+fn plain(prose: Str) -> Text { prose.replace("`", "") }
