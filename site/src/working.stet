@@ -7,11 +7,19 @@ import ./value { describe }
 // `expression` is the text that the lesson's tokens were cut from.
 pub fn write(expression: Str, lesson: Lesson) -> Text { lines(expression, lesson).join("\n") }
 
+// In Practise this goes only as far as the student has, or it would give the answers away.
 fn lines(expression: Str, lesson: Lesson) -> List<Text> {
   labels = token_labels(lesson.run.tokens, lesson.frames)
   var found: List<Text> = [expression_line(expression), priorities_line(lesson.run.priorities)]
-  for step in 1..=lesson.run.moves.size { found.push(step_line(step, lesson.frames[step], labels)) }
-  found.append(ending(lesson))
+  for step in 1..=lesson.last_step() {
+    line = step_line(step, lesson.frames[step], labels)
+    found.push(
+      if lesson.attempt is some(mine) { "{line} | {mine.marks[step - 1].name}" } else { line }
+    )
+  }
+
+  if lesson.last_step() == lesson.run.moves.size { found.append(ending(lesson)) }
+  if lesson.attempt is some(mine) { found.push("Score: {mine.score()}") }
   found
 }
 

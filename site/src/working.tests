@@ -1,8 +1,23 @@
+import ./choices { Choice }
 import ./priorities { Preset }
 import ./tokens { scan }
 
+fn copied(text: Str, lesson: Lesson) -> List<Text> {
+  write(text, lesson).split('\n').list().map(line => Text(line))
+}
+
 fn watched(text: Str, preset: Preset = :standard) -> List<Text> {
-  write(text, Lesson(scan(text), preset.priorities())).split('\n').list().map(line => Text(line))
+  copied(text, Lesson(scan(text), preset.priorities()))
+}
+
+// Any word that isn't a choice is Show me.
+fn practised(text: Str, answers: Str) -> Lesson {
+  var lesson = Lesson(scan(text), Preset.standard.priorities(), mode: :practise)
+  for word in answers.words() {
+    lesson.answer(if Choice.from_name(word) is some(choice) { :choose(choice) } else { :show_me })
+  }
+
+  lesson
 }
 
 test "the working is whole, whichever step is showing" {
@@ -73,4 +88,65 @@ test "the top and the bottom level are given when they're in use" {
   expect priorities_line(
     Preset.rightward.priorities().moved(:negate, 1).moved(:add, 7).regrouped(7)
   ) == "Priorities: 7 + left; 4 - * / % ^ right; 1 neg right"
+}
+
+test "a finished attempt has its marks and its score, whichever step is showing" {
+  var lesson = practised("8 - 3", "plant show plant finish pop finish")
+  lesson.go_to(each(0..=5))
+  expect write("8 - 3", lesson) == """
+    Expression: 8 - 3
+    Priorities: 6 ^ right; 5 neg left; 4 * / % left; 2 + - left
+    1. Plant 8 as a tree | stack: (empty) | trees: 8 | right
+    2. Push - | stack: - | trees: 8 | shown
+    3. Plant 3 as a tree | stack: - | trees: 8 3 | right
+    4. Pop - and join two trees | stack: (empty) | trees: 8 3 - | missed
+    5. Finish | stack: (empty) | trees: 8 3 - | right
+    Bracketed: (8 - 3)
+    Postfix: 8 3 -
+    Value: 5
+    Score: 3 of 5 right first time
+    """
+}
+
+test "an unfinished attempt has just the steps made, and no miss on the step being asked" {
+  expect copied("8 - 3", practised("8 - 3", each("", "pop")))[2..]
+    == ["Score: 0 of 0 right first time"]
+
+  var lesson = practised("8 - 3", "plant show finish")
+  lesson.go_to(each(0..=2))
+  expect copied("8 - 3", lesson)[2..] == [
+    "1. Plant 8 as a tree | stack: (empty) | trees: 8 | right",
+    "2. Push - | stack: - | trees: 8 | shown",
+    "Score: 1 of 2 right first time",
+  ]
+}
+
+test "a mistake in the expression is copied only once the Stop has been made" {
+  first = "1. Plant 1 as a tree | stack: (empty) | trees: 1 | right"
+  expect copied("1)", practised("1)", "plant"))[2..] == [first, "Score: 1 of 1 right first time"]
+  expect copied("1)", practised("1)", "plant drop stop"))[2..] == [
+    first,
+    "2. Stop at ) | stack: (empty) | trees: 1 | missed",
+    "Stopped: There's no opening bracket on the stack for it to close.",
+    "Score: 1 of 2 right first time",
+  ]
+}
+
+test "steps that a change of table lost aren't copied, and neither is the result" {
+  var lesson = practised("8 - 3 - 2", "plant show plant pop push plant pop finish")
+  lesson.change_table(Preset.rightward.priorities())
+  expect copied("8 - 3 - 2", lesson)[1..] == [
+    "Priorities: 4 + - * / % ^ neg right",
+    "1. Plant 8 as a tree | stack: (empty) | trees: 8 | right",
+    "2. Push - | stack: - | trees: 8 | shown",
+    "3. Plant 3 as a tree | stack: - | trees: 8 3 | right",
+    "Score: 2 of 3 right first time",
+  ]
+}
+
+test "the steps made are copied alike, whatever is still to come" {
+  text = "-1 + 2" + each(" * 3", " - -3", " $", ")", " +")
+  answers = "show ".repeat(each(0..=5))
+  expect copied(text, practised(text, answers))[1..]
+    == copied("-1 + 2", practised("-1 + 2", answers))[1..]
 }
