@@ -42,6 +42,11 @@ details.panel { padding: 0.5rem 1rem; }
 .padded { display: grid; grid-template-columns: minmax(0, 1fr); gap: 0.6rem; padding: 1rem; }
 .padded p { margin: 0; }
 
+/* The button is on the summary's line, but outside the details, which would hide it when closed. */
+.all-steps { position: relative; }
+.all-steps summary { width: fit-content; }
+.all-steps > button { position: absolute; top: 1.9rem; right: 0.5rem; translate: 0 -50%; }
+
 /* A button that gets the focus is scrolled clear of the comparison's heading. */
 aside button { scroll-margin-block: 4rem; }
 

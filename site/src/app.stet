@@ -50,6 +50,17 @@ action copy_link() {
   }
 }
 
+// A press isn't skipped while the browser is busy, since the working may have changed.
+action copy_steps() {
+  restart if running
+
+  if await Clipboard.write(session.working_text()) {
+    toasts.show("Copied the steps.", kind: :success)
+  } else {
+    toasts.show("This browser wouldn't copy the steps.", kind: :error)
+  }
+}
+
 view Page() {
   var listener = shortcuts.Listener()
 
@@ -118,8 +129,13 @@ view Parse() {
     </div>
     if not sight.are_forms_raised { <Outcome/> }
   </section>
-  <details class="panel">
-    <summary>"All the steps"</summary>
-    <StepLog/>
-  </details>
+  <div class="all-steps">
+    <button class="ghost small" on.click={copy_steps()}>
+      <Icon name={icons.clipboard_copy}/>"Copy the steps"
+    </button>
+    <details class="panel">
+      <summary>"All the steps"</summary>
+      <StepLog/>
+    </details>
+  </div>
 }

@@ -7,6 +7,7 @@ import ./link
 import ./priorities { Preset, Priorities }
 import ./run { Run }
 import ./tokens { Token, scan }
+import ./working
 
 // Every step is kept and every token is drawn, so a much longer expression would be slow.
 pub const longest_expression = 300
@@ -57,6 +58,9 @@ tested claim @tokens == tokens_of(@text)
 fn tokens_of(expression: Str) -> List<Token> {
   scan(if expression.char_count() > longest_expression { "" } else { expression })
 }
+
+// This isn't a live value, since only a copy needs it.
+pub fn working_text() -> Text { working.write(@text, @lesson) }
 
 pub fn enter(expression: Str) {
   @is_playing = false

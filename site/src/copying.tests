@@ -1,0 +1,146 @@
+// Copy the steps, as a student uses it. The page's text is compared with the native build's, which
+// working.tests spells out.
+import test_tabs { BrowserTab, css, open_tab, wait }
+import ./lesson { Lesson }
+import ./priorities { Preset }
+import ./tokens { scan }
+import ./views/practice { answer }
+import ./working
+
+with test_tabs
+
+fn watching(expression: Str) -> BrowserTab {
+  tab = open_tab("/?expression=")
+  tab.paste("Expression", expression)
+  tab
+}
+
+fn copy_from(tab: BrowserTab) -> Text {
+  tab.set_clipboard("")
+  tab.click("Copy the steps")
+  tab.copied() else panic("the clipboard was set")
+}
+
+fn native(expression: Str) -> Text {
+  working.write(expression, Lesson(scan(expression), Preset.standard.priorities()))
+}
+
+test "the whole working is copied from step 0, and the list stays closed" {
+  set_time_limit(120s)
+  tab = watching("1 + 2 * 3")
+  expect copy_from(tab) == native("1 + 2 * 3") and tab.is_visible("Copied the steps.")
+  expect tab.is_visible("Step 0 of 8") and tab.count(css("details[open]")) == 0
+  tab.click(css("summary"))
+  expect copy_from(tab) == native("1 + 2 * 3") and tab.count(css("details[open]")) == 1
+}
+
+test "a copy follows the table, and leaves the verdict and Switch back" {
+  set_time_limit(120s)
+  tab = watching("1 + 2 * 3")
+  tab.click("Left to right")
+  lines = copy_from(tab).lines()
+  expect lines[1] == "Priorities: 5 neg left; 4 + - * / % ^ left"
+  expect lines[5] == "4. Pop + and join two trees | stack: (empty) | trees: 1 2 +"
+  expect lines[10..] == ["Bracketed: ((1 + 2) * 3)", "Postfix: 1 2 + 3 *", "Value: 9"]
+  expect tab.texts(css("#comparison h2")) == ["First difference: step 4"]
+  expect tab.is_visible("Step 4 of 8")
+  tab.click("Switch back")
+  expect copy_from(tab) == native("1 + 2 * 3")
+}
+
+test "a copy follows the field, and is worded as the list and the last step are" {
+  set_time_limit(120s)
+  expression = each("(1 + 2", "max(1, −2)×pi", "a_rather_long_name_indeed / 2", " neg ** `")
+  tab = watching("1")
+  tab.type("Expression", expression)
+  tab.type("Step", "2")
+  copied = copy_from(tab)
+  expect copied == native(expression)
+
+  tab.click(css("summary"))
+  cells = tab.texts(css(".log td")).map(cell => if cell == "" { Text("(empty)") } else { cell })
+  var shown = List<Text>()
+  for row in cells.chunks(4) {
+    shown.push("{row[0]}. {row[1]} | stack: {row[2]} | trees: {row[3]}")
+  }
+
+  tab.click("Last step")
+  if tab.count(css(".stopped")) == 1 {
+    shown.push("Stopped: {tab.texts(css(".narration p"))[0]}")
+  } else {
+    forms = tab.texts(css("#outcome dd"))
+    for at, title in tab.texts(css("#outcome dt")) { shown.push("{title}: {forms[at]}") }
+  }
+
+  expect copied.lines()[2..].join("\n") == shown.join("\n")
+}
+
+test "an empty field and an overlong one have no button" {
+  set_time_limit(120s)
+  tab = watching("1".repeat(300))
+  expect tab.is_visible("Copy the steps")
+  tab.paste("Expression", "1")
+  expect not tab.is_visible("Copy the steps")
+  for blank in ["", " "] {
+    tab.type("Expression", blank)
+    expect not tab.is_visible("Copy the steps")
+  }
+}
+
+test "Play goes on through a copy, at its own pace" {
+  set_time_limit(120s)
+  tab = watching("1 + 2 * 3")
+  tab.click("Play")
+  wait(1500ms)
+  expect copy_from(tab) == native("1 + 2 * 3") and tab.is_visible("Step 1 of 8")
+  wait(1s)
+  expect tab.is_visible("Step 2 of 8") and tab.is_visible("Pause")
+}
+
+test "Practise copies the steps made with their marks and score, and Watch copies neither" {
+  set_time_limit(120s)
+  tab = watching("8 - 3")
+  answer(tab, "Practise, Plant, Show me, Plant, Finish")
+  start = [
+    "Expression: 8 - 3",
+    "Priorities: 6 ^ right; 5 neg left; 4 * / % left; 2 + - left",
+    "1. Plant 8 as a tree | stack: (empty) | trees: 8 | right",
+    "2. Push - | stack: - | trees: 8 | shown",
+    "3. Plant 3 as a tree | stack: - | trees: 8 3 | right",
+  ].join("\n")
+  expect copy_from(tab) == "{start}\nScore: 2 of 3 right first time"
+  expect tab.has_text(css(".reply"), "Can't finish")
+
+  answer(tab, "Pop, Finish")
+  whole = [
+    start,
+    "4. Pop - and join two trees | stack: (empty) | trees: 8 3 - | missed",
+    "5. Finish | stack: (empty) | trees: 8 3 - | right",
+    "Bracketed: (8 - 3)",
+    "Postfix: 8 3 -",
+    "Value: 5",
+    "Score: 3 of 5 right first time",
+  ].join("\n")
+  expect copy_from(tab) == whole
+  tab.click("Missed step 4")
+  expect copy_from(tab) == whole and tab.texts(css(".count")) == ["Step 4"]
+  tab.click("Watch")
+  expect copy_from(tab) == native("8 - 3")
+}
+
+test "the button is beside All the steps, and clear of it and of the list" {
+  set_time_limit(120s)
+  tab = watching("1 + 2")
+  tab.resize(each(320, 1366), 800)
+  tab.click(css("summary"))
+  (button, summary) = (tab.bounding_box("Copy the steps"), tab.bounding_box(css("summary")))
+  expect button.x >= summary.x + summary.width
+  expect summary.y <= button.y and button.y + button.height <= summary.y + summary.height
+}
+
+test "the widest and the deepest expressions that fit are copied whole" {
+  set_time_limit(120s)
+  (expression, steps) = each(("-1" + "+1".repeat(149), 451), ("-".repeat(299) + "1", 600))
+  copied = copy_from(watching(expression))
+  expect copied == native(expression) and copied.lines().size == steps + 5
+}
