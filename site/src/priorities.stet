@@ -43,6 +43,10 @@ pub fn Priorities.grouping(self, level: Level) -> Grouping { @groupings[level - 
 
 // The tightest comes first.
 pub fn Priorities.levels_in_use(self) -> List<Level> {
+  claim every operator: Operator { result.has(@level(operator)) }
+  claim every level in result { @levels.has(level) }
+  claim every at in 1..result.size { result[at - 1] > result[at] }
+
   var found = List<Level>()
   for level in reverse 1..=top_level {
     if @levels.has(level) { found.push(level) }

@@ -9,6 +9,20 @@ pub fn write(expression: Str, lesson: Lesson) -> Text { lines(expression, lesson
 
 // In Practise this goes only as far as the student has, or it would give the answers away.
 fn lines(expression: Str, lesson: Lesson) -> List<Text> {
+  spec made = if lesson.attempt is some(mine) { mine.marks.size } else { lesson.run.moves.size }
+  spec ending_size = if made == lesson.run.moves.size { ending(lesson).size } else { 0 }
+  claim result.size == 2 + made + ending_size + if lesson.attempt is none { 0 } else { 1 }
+  claim result[0] == expression_line(expression)
+  claim result[1] == priorities_line(lesson.run.priorities)
+  claim every step in 1..=made { is_line_of(result[step + 1], lesson, step) }
+  claim every at in 0..ending_size { result[2 + made + at] == ending(lesson)[at] }
+  claim if lesson.attempt is some(mine) { result.last() == "Score: {mine.score()}" }
+
+  // The harm would be for an unfinished attempt to have a line for a later step, or for the result.
+  claim if lesson.attempt is some(mine) and mine.marks.size < lesson.run.moves.size {
+    result.size == mine.marks.size + 3
+  }
+
   labels = token_labels(lesson.run.tokens, lesson.frames)
   var found: List<Text> = [expression_line(expression), priorities_line(lesson.run.priorities)]
   for step in 1..=lesson.last_step() {
@@ -21,6 +35,15 @@ fn lines(expression: Str, lesson: Lesson) -> List<Text> {
   if lesson.last_step() == lesson.run.moves.size { found.append(ending(lesson)) }
   if lesson.attempt is some(mine) { found.push("Score: {mine.score()}") }
   found
+}
+
+// The line is worded from that step's frame, and in Practise has that step's mark.
+spec fn is_line_of(line: Str, lesson: Lesson, step: Int) -> Bool {
+  words = step_line(step, lesson.frames[step], token_labels(lesson.run.tokens, lesson.frames))
+  match lesson.attempt {
+    some(mine) => line == "{words} | {mine.marks[step - 1].name}"
+    none => line == words
+  }
 }
 
 // The field keeps these blanks if they're pasted, and an editor would start a new line at each.

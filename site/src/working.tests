@@ -1,5 +1,6 @@
 import ./choices { Choice }
-import ./priorities { Preset }
+import ./model { Growth, grown, model_reading }
+import ./priorities { Operator, Preset }
 import ./tokens { scan }
 
 fn copied(text: Str, lesson: Lesson) -> List<Text> {
@@ -149,4 +150,44 @@ test "the steps made are copied alike, whatever is still to come" {
   answers = "show ".repeat(each(0..=5))
   expect copied(text, practised(text, answers))[1..]
     == copied("-1 + 2", practised("-1 + 2", answers))[1..]
+}
+
+// Every frame copies every tree, so these are kept to a few dozen tokens.
+type FewGrowths = List<Growth> where it.size <= 8
+
+// A teacher has only the text, so this reads the table back from its second line.
+fn table_in(line: Str) -> Priorities {
+  var found = Priorities { levels: [1; 7], groupings: [:left; 7] }, seen = 0
+  for part in line.replace("Priorities: ", "").split(';') {
+    words = part.words().list()
+    level = words[0].to_int() else panic("a level begins with its number")
+    found.groupings[level - 1] = if words.last() == "left" { :left } else { :right }
+    for operator in Operator.all.filter(operator => words.has(operator.symbol)) {
+      found.levels[Int(operator)] = level
+      seen += 1
+    }
+  }
+
+  expect seen == Operator.all.size
+  found
+}
+
+test "the forms are what the model makes of the copied expression and table" (
+  growths: FewGrowths,
+  priorities: Priorities,
+) {
+  text = grown(growths)
+  var lesson = Lesson(scan(text), Preset.standard.priorities())
+  lesson.change_table(priorities)
+  found = copied(text, lesson)
+  :forms(bracketed, postfix) = model_reading(
+    found[0].replace("Expression: ", ""),
+    table_in(found[1]),
+  ) else panic("the expression is well formed")
+  steps = found.size - 5
+  expect found[steps + 1..steps + 4] == [
+    "{steps}. Finish | stack: (empty) | trees: {postfix}",
+    "Bracketed: {bracketed}",
+    "Postfix: {postfix}",
+  ]
 }
