@@ -104,10 +104,14 @@ whose terms are in `rules/`, all under `site/src`.
 9. **Each step that's been made has one mark, from its first answer, and the score counts those.** Looking
    back changes none. A change of table loses just the marks from the first step that differs, and keeps
    none for a move that the new table doesn't make. (`lesson.stet`, `attempt.stet`)
+10. **The copied working has a line for each step, in order, and in Practise just for those made.** Each is
+    worded from that step's frame, and in Practise ends with that step's mark. Before them come the lines
+    for the expression and the lesson's table. After them come those for the result, unless an attempt is
+    unfinished, and in Practise the score. There are no others. (`working.stet`)
 
 ### Where the proofs stop
 
-They begin with tokens and end with frames and marks. These are only tested:
+They begin with tokens and end with frames, marks and a list of lines. These are only tested:
 
 - **Where the text is cut into tokens,** by examples, and by losing no character of generated text.
 - **That the grammar is the usual one, and the bracketed and postfix forms.** Both forms, and the
@@ -121,6 +125,11 @@ They begin with tokens and end with frames and marks. These are only tested:
   table just when that decides, and doesn't depend on what follows the next token (`replies.tests`).
 - **That Practise draws nothing of a later step,** such as the dotted tree, the total or the mistake
   (`views/practice.tests`). The picture's size and spacing do come from the whole parse.
+- **How each copied line is worded,** by examples. For generated expressions and tables, the forms are
+  compared with the recursive parser's reading of the first two lines (`working.tests`). That the lines
+  reach the clipboard, match "All the steps", and leave the step, the marks, the table and Play alone is
+  tested on the page (`copying.tests`). The test browser never refuses a copy, so that message was only
+  tried by hand.
 - **The value and its ≈,** by examples, by whole numbers of each length, and by arithmetic that undoes
   itself on generated numbers.
 - **The ready-made tables and the links,** mostly by examples.
@@ -131,12 +140,13 @@ They begin with tokens and end with frames and marks. These are only tested:
   for the layout alone on generated expressions, tables and sizes (`layout.tests`). The verdict on a
   change is tested at those sizes too, for each way to change the table. So are the choices, the reply,
   the score and the forms. A name of hundreds of double-width letters may still overfill a phone.
-- **That making frames and replies, and drawing them, never panics.** Indexes and the depth of recursion
+- **That making frames, replies and the working, and drawing them, never panics.** Indexes and the depth of recursion
   are checked at run time there, and the widest and deepest expressions that fit are tested. Rules 4, 5
-  and 7 to 9, and the last sentence of rule 1, are about the calls that return.
+  and 7 to 10, and the last sentence of rule 1, are about the calls that return.
 - **That the page's JavaScript does what the source says.** No proof covers the compiler, which has a
   fault that's described below. `site/test/javascript.sh` runs the short expressions and the tests of
-  the words as JavaScript, and the two scripts beside it those of the values, marks and replies.
+  the words as JavaScript, and the two scripts beside it those of the values, marks, replies and
+  working.
   `session.tests` compares the page with the native build at every kind of move and of mistake, and over
   48 changes of table.
 
