@@ -140,15 +140,14 @@ They begin with tokens and end with frames, marks and a list of lines. These are
   for the layout alone on generated expressions, tables and sizes (`layout.tests`). The verdict on a
   change is tested at those sizes too, for each way to change the table. So are the choices, the reply,
   the score and the forms. A name of hundreds of double-width letters may still overfill a phone.
-- **That making frames, replies and the working, and drawing them, never panics.** Indexes and the depth of recursion
-  are checked at run time there, and the widest and deepest expressions that fit are tested. Rules 4, 5
-  and 7 to 10, and the last sentence of rule 1, are about the calls that return.
+- **That making frames, replies and the working, and drawing them, never panics.** Indexes and the depth of
+  recursion are checked at run time there, and the widest and deepest expressions that fit are tested.
+  Rules 4, 5 and 7 to 10, and the last sentence of rule 1, are about the calls that return.
 - **That the page's JavaScript does what the source says.** No proof covers the compiler, which has a
   fault that's described below. `site/test/javascript.sh` runs the short expressions and the tests of
   the words as JavaScript, and the two scripts beside it those of the values, marks, replies and
-  working.
-  `session.tests` compares the page with the native build at every kind of move and of mistake, and over
-  48 changes of table.
+  working. `session.tests` compares the page with the native build at every kind of move and of mistake,
+  and over 48 changes of table.
 
 ## Other rules and limits
 
