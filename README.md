@@ -68,8 +68,9 @@ All of that is **Watch**. In **Practise**, the student makes the moves, from ste
 
 ## The rules that it keeps
 
-These are proved for every list of tokens and every table. Each names the files that have its claims,
-whose terms are in `rules/`, all under `site/src`.
+These are proved for every table, and for every expression once it's been cut into tokens. The proofs cover
+what each step holds. Its wording, its drawing and the buttons are only tested, as the next part says.
+Each rule names the files that have its claims, whose terms are in `rules/`, all under `site/src`.
 
 1. **Every number, name, function and operator of a valid expression is in the tree exactly once.**
    Read from left to right, the tree spells out just what was typed, with the same brackets and
@@ -80,38 +81,36 @@ whose terms are in `rules/`, all under `site/src`.
    binds more loosely or ties with it on a level that groups left. In the finished tree, whatever
    stands between two operators goes to the one that the table picks. (`yard.stet`, `run.stet`)
 3. **Malformed input stops at the first offending token,** with the kind of mistake that the grammar
-   in `rules/grammar.stet` finds there. All other input gives a tree. Scanning and parsing always
-   end, and never panic. (`run.stet`, `tokens.stet`)
-4. **The steps on the page are the parse's own.** There's a frame for the start and one for each
-   move, with the input, the stack and the trees as they then were. Each move names the token, the
-   operator, the rival and the number of arguments that it really dealt with. Its frame marks those
-   tokens, and has that move's heading and reason, which are never empty. (`yard.stet`,
-   `frames.stet`, `reasons.stet`)
-5. **In Watch, a change to the table jumps to the first step that differs.** There one table pops an
-   operator, and the other pushes its rival. If no step differs, the step stays as it was, and for a
-   valid expression that happens just when the tree is unchanged. Whatever a handler does, the step is
-   one of the frames. (`lesson.stet`, `difference.stet`)
+   in `rules/grammar.stet` finds there. All other input gives a tree. Cutting text into tokens and
+   parsing them always end, and never crash. (`run.stet`, `tokens.stet`)
+4. **The steps are the parse's own.** There's one for the start and one for each move, with the input,
+   the stack and the trees as they then were. Each move marks the tokens that it really dealt with.
+   It has a heading and a reason, which are never empty. (`yard.stet`, `frames.stet`, `reasons.stet`)
+5. **In Watch, a change to the table jumps to the first step that differs.** There one table pops the
+   waiting operator, and the other pushes the new one. If no step differs, the step stays as it was, and
+   for a valid expression that happens just when the tree is unchanged. The page is never at a step that
+   the parse doesn't have. (`lesson.stet`, `difference.stet`)
 6. **An edit to the table does what it says.** Moving an operator moves no other, and regroups no
    level that's in use. Regrouping a level changes nothing else. A "What if" table reverses the choice
    between its two operators, just by swapping their two levels whole or regrouping the one that they
    share. After a swap, operators that tied still tie, and each groups as it did. (`priorities.stet`)
 7. **Practise accepts just one of the six choices at each step, and makes Watch's move.** It's the choice
-   that names what then happens to the input and the stack. Any other moves nothing, and gets a reply
-   that's worded from the yard at that step. An answer from an earlier step changes nothing.
-   (`choices.stet`, `lesson.stet`)
-8. **Practise is never at a step that hasn't been made.** Its verdict on a change names a step only if
-   that had been made, before the change or since. (`lesson.stet`)
+   that names what then happens to the input and the stack. Any other moves nothing, and gets a reply.
+   An answer changes nothing while the student is looking back. (`choices.stet`, `lesson.stet`)
+8. **Practise is never at a step that hasn't been made.** "First difference" names a step only if the
+   student has made it, before the change of table or since. (`lesson.stet`)
 9. **Each step that's been made has one mark, from its first answer, and the score counts those.** Looking
    back changes none. A change of table loses just the marks from the first step that differs, and keeps
-   none for a move that the new table doesn't make. (`lesson.stet`, `attempt.stet`)
-10. **The copied working has a line for each step, in order, and in Practise just for those made.** Each is
-    worded from that step's frame, and in Practise ends with that step's mark. Before them come the lines
-    for the expression and the lesson's table. After them come those for the result, unless an attempt is
-    unfinished, and in Practise the score. There are no others. (`working.stet`)
+   none for a move that the new table doesn't make. Those steps are then marked afresh, so an earlier
+   miss there no longer counts. (`lesson.stet`, `attempt.stet`)
+10. **The copied steps have a line for each step, in order, and in Practise just for those made.** In
+    Practise each ends with that step's mark, and the last line is the score. The lines for the expression
+    and the table come first. An unfinished attempt has no other lines, and so none for the result. That
+    any other copy has its forms and value, or its Stop's reason, is only tested. (`working.stet`)
 
 ### Where the proofs stop
 
-They begin with tokens and end with frames, marks and a list of lines. These are only tested:
+These are only tested:
 
 - **Where the text is cut into tokens,** by examples, and by losing no character of generated text.
 - **That the grammar is the usual one, and the bracketed and postfix forms.** Both forms, and the
@@ -120,7 +119,8 @@ They begin with tokens and end with frames, marks and a list of lines. These are
   as far as its first mistake (`short.tests`). Generated postfix forms are also followed back to their
   trees (`tree.tests`).
 - **The words.** Headings, the reasons that cite the table, the `neg` labels and the postfix so far are
-  compared with what moved between two frames (`onlooker.tests`). Most other reasons have examples.
+  compared with what moved between two steps (`onlooker.tests`). Most other reasons have examples. The
+  trees in "All the steps" and in the copied steps are that same postfix.
 - **That a reply is true,** by an example of each. On generated and damaged expressions, a reply cites the
   table just when that decides, and doesn't depend on what follows the next token (`replies.tests`).
 - **That Practise draws nothing of a later step,** such as the dotted tree, the total or the mistake
@@ -140,9 +140,9 @@ They begin with tokens and end with frames, marks and a list of lines. These are
   for the layout alone on generated expressions, tables and sizes (`layout.tests`). The verdict on a
   change is tested at those sizes too, for each way to change the table. So are the choices, the reply,
   the score and the forms. A name of hundreds of double-width letters may still overfill a phone.
-- **That making frames, replies and the working, and drawing them, never panics.** Indexes and the depth of
-  recursion are checked at run time there, and the widest and deepest expressions that fit are tested.
-  Rules 4, 5 and 7 to 10, and the last sentence of rule 1, are about the calls that return.
+- **That preparing the steps, the replies and the copy, and drawing them, never crashes.** The widest and
+  deepest expressions that fit are tested. Rules 4, 5 and 7 to 10, and the last sentence of rule 1, hold
+  so long as that code doesn't crash.
 - **That the page's JavaScript does what the source says.** No proof covers the compiler, which has a
   fault that's described below. `site/test/javascript.sh` runs the short expressions and the tests of
   the words as JavaScript, and the two scripts beside it those of the values, marks, replies and
@@ -171,7 +171,8 @@ They begin with tokens and end with frames, marks and a list of lines. These are
 - A value with no ≈ is exact. An exact whole value of up to 40 digits is written in full.
 - Values are fractions of up to about 300 digits. They fall back to floating point beyond that, and at
   `pi`, `e`, `exp`, `ln`, `sin`, `cos`, `tan`, a `sqrt` that doesn't come out, or an exponent that isn't
-  a whole number within ±1000. Rounding can then build up, so `tan(pi / 2)` is ≈ a huge number.
+  a whole number within ±1000. Rounding can then build up, so a value with a ≈ can be far out:
+  `tan(pi / 2)` is ≈ a huge number, and `floor(ln(1000) / ln(10))` is ≈ 2 and not 3.
 - An expression can have up to 300 characters. In the picture, a token that's over 14 columns wide loses
   its middle. A step's heading scrolls if it takes over three lines.
 - A pasted character that an editor would take for a line break, such as U+2028, is a blank to the parser,
