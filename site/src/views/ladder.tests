@@ -157,3 +157,43 @@ test "whatever is in the field, each edit to the table can be undone and outlast
   tab.reload()
   expect tab.texts(shown) == after
 }
+
+fn drag_to(tab: BrowserTab, symbol: Str, level: Int) {
+  tab.drag(css(".rung b", text: symbol), css("[aria-label='Level {level}']"))
+  wait(1s)
+}
+
+fn lit(tab: BrowserTab) -> Text { tab.texts(css(".presets [aria-pressed=true]")).join(", ") }
+
+test "a ready-made table is lit however the student came to it" {
+  set_time_limit(120s)
+  tab = open_tab("/")
+  drag_to(tab, "^", 7)
+  expect lit(tab) == ""
+  drag_to(tab, "^", 6)
+  expect lit(tab) == "Maths"
+  tab.reload()
+  expect lit(tab) == "Maths"
+  tab.click("Level 6 groups right")
+  expect lit(tab) == ""
+
+  tab.click("Left to right")
+  drag_to(tab, "neg", 4)
+  tab.click("Level 4 groups left")
+  expect lit(tab) == "Right to left"
+}
+
+test "pressing the lit table leaves Play, the verdict and Switch back as they were" {
+  set_time_limit(120s)
+  tab = open_tab("/")
+  drag_to(tab, "+", 7)
+  drag_to(tab, "^", 1)
+  drag_to(tab, "^", 6)
+  drag_to(tab, "+", 2)
+  tab.click("Play")
+  tab.click("Maths")
+  expect tab.texts(css("#comparison h2")) == ["First difference: step 4"]
+  expect tab.is_visible("Pause")
+  tab.click("Switch back")
+  expect tab.texts(css("[aria-label='Level 7'] b")) == ["+"]
+}
