@@ -55,6 +55,22 @@ pub fn Priorities.levels_in_use(self) -> List<Level> {
   found
 }
 
+// Whether a student would call them the same table.
+pub fn Priorities.is_same_as(self, other: Priorities) -> Bool {
+  claim result == every one: Operator {
+    other.level(one) == @level(one) and other.grouping(other.level(one)) == @grouping(@level(one))
+  }
+
+  // The harm would be to ignore a change of table that could change a parse.
+  claim if result {
+    every left: Operator {
+      every right: Operator { other.goes_first(left, right) == @goes_first(left, right) }
+    }
+  }
+
+  self == other
+}
+
 pub fn Priorities.symbols_on(self, level: Level) -> Text {
   Operator.all
     .filter(operator => @level(operator) == level)

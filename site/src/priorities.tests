@@ -37,3 +37,15 @@ test "the flat tables go one way, whatever the operators" (left: Operator, right
   expect right == :negate or Preset.leftward.priorities().goes_first(left, right)
   expect not Preset.rightward.priorities().goes_first(left, right)
 }
+
+test "a move to an empty level is another table, and the move back is the same one" (
+  start: Priorities,
+  operator: Operator,
+) {
+  for level in 1..=top_level {
+    if start.levels.has(level) { continue }
+    away = start.moved(operator, level)
+    expect not away.is_same_as(start)
+    expect away.moved(operator, start.level(operator)).is_same_as(start)
+  }
+}

@@ -89,7 +89,7 @@ pub fn try_again() {
 }
 
 pub fn change_table(changed: Priorities) {
-  if changed == @priorities { return }
+  if changed.is_same_as(@priorities) { return }
   @is_playing = false
   @lesson.change_table(changed)
 }

@@ -16,7 +16,7 @@ pub view Ladder() {
         <button
           class="small"
           data-tip={preset.hint}
-          aria-pressed={session.priorities == preset.priorities()}
+          aria-pressed={session.priorities.is_same_as(preset.priorities())}
           on.click={sight.change_table_in_place(preset.priorities())}
         >
           {preset.label}
