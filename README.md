@@ -28,6 +28,8 @@ attempt copies just the steps made. Watch always copies them all.
   The page jumps to the first step that differs, and shows the old and new readings together. If no
   step differs, it says so. That verdict stays in the window with the table, and its **step N** brings
   the step into sight.
+- A ready-made table is lit just when every operator is on the same level as in it, and each level in
+  use groups the same way. Pressing the lit one is no change of table.
 - A step that the table decided has a **What if…** button that reverses it. That swaps the two levels,
   each with all its operators and its grouping, or regroups a tie's level. The first step that differs
   can be an earlier one.
@@ -93,7 +95,9 @@ Each rule names the files that have its claims, whose terms are in `rules/`, all
 6. **An edit to the table does what it says.** Moving an operator moves no other, and regroups no
    level that's in use. Regrouping a level changes nothing else. A "What if" table reverses the choice
    between its two operators, just by swapping their two levels whole or regrouping the one that they
-   share. After a swap, operators that tied still tie, and each groups as it did. (`priorities.stet`)
+   share. After a swap, operators that tied still tie, and each groups as it did. Two tables count
+   as the same just when each operator has the same level and grouping in both, and then they settle
+   every choice alike. (`priorities.stet`)
 7. **Practise accepts just one of the six choices at each step, and makes Watch's move.** It's the choice
    that names what then happens to the input and the stack. Any other moves nothing, and gets a reply.
    An answer changes nothing while the student is looking back. (`choices.stet`, `lesson.stet`)
@@ -132,7 +136,7 @@ These are only tested:
   tried by hand.
 - **The value and its ≈,** by examples, by whole numbers of each length, and by arithmetic that undoes
   itself on generated numbers.
-- **The ready-made tables and the links,** mostly by examples.
+- **The ready-made tables, which of them is lit, and the links,** mostly by examples.
 - **All that's drawn, and what each control calls,** in Chromium. That the page's tokens are those of
   the text in its field is checked after each event of those tests.
 - **That each move is in sight,** uncovered and in letters of 12 pixels or more. That's tested at

@@ -55,7 +55,7 @@ pub fn Priorities.levels_in_use(self) -> List<Level> {
   found
 }
 
-// Whether a student would call them the same table.
+// Unlike `==`, this ignores how an empty level groups, which is never shown or used.
 pub fn Priorities.is_same_as(self, other: Priorities) -> Bool {
   claim result == every one: Operator {
     other.level(one) == @level(one) and other.grouping(other.level(one)) == @grouping(@level(one))
@@ -68,7 +68,7 @@ pub fn Priorities.is_same_as(self, other: Priorities) -> Bool {
     }
   }
 
-  self == other
+  @levels == other.levels and @levels.all(level => @grouping(level) == other.grouping(level))
 }
 
 pub fn Priorities.symbols_on(self, level: Level) -> Text {
