@@ -128,6 +128,21 @@ test "Practise copies the steps made with their marks and score, and Watch copie
   expect copy_from(tab) == native("8 - 3")
 }
 
+test "a copied score says that it's unfinished until Finish or Stop has been made" {
+  set_time_limit(120s)
+  tab = watching("8 - 3")
+  tab.click("Practise")
+  expect copy_from(tab).lines()[2..] == ["Score: 0 of 0 right first time (unfinished)"]
+  answer(tab, "Plant, Push, Plant")
+  expect copy_from(tab).lines()[5..] == ["Score: 3 of 3 right first time (unfinished)"]
+  answer(tab, "Pop, Finish, Back")
+  expect copy_from(tab).lines().last() == "Score: 5 of 5 right first time"
+
+  tab.type("Expression", "1 +")
+  answer(tab, "Plant, Push, Stop")
+  expect copy_from(tab).lines().last() == "Score: 3 of 3 right first time"
+}
+
 test "the button is beside All the steps, and clear of it and of the list" {
   set_time_limit(120s)
   tab = watching("1 + 2")
