@@ -16,7 +16,15 @@ fn lines(expression: Str, lesson: Lesson) -> List<Text> {
   claim result[1] == priorities_line(lesson.run.priorities)
   claim every step in 1..=made { is_line_of(result[step + 1], lesson, step) }
   claim every at in 0..ending_size { result[2 + made + at] == ending(lesson)[at] }
-  claim if lesson.attempt is some(mine) { result.last() == "Score: {mine.score()}" }
+
+  // The harm would be for a teacher to take part of an attempt for all of it, or the reverse.
+  claim if lesson.attempt is some(mine) {
+    if lesson.run.moves[..made].any(move => move is :finish | :stop(_)) {
+      result.last() == "Score: {mine.score()}"
+    } else {
+      result.last() == "Score: {mine.score()} (unfinished)"
+    }
+  }
 
   // The harm would be for an unfinished attempt to have a line for a later step, or for the result.
   claim if lesson.attempt is some(mine) and mine.marks.size < lesson.run.moves.size {
