@@ -8,13 +8,6 @@ no server. It's written in Stet, whose pages are experimental, and it has only b
     stet test --scripts   # the page tests need Chromium
     stet prove
 
-## An open question
-
-Should **Copy the steps** give the whole working partway through an attempt in Practise? Its ticket asks
-for the steps "to the end" in both modes. But Practise must never show a step that the student hasn't
-made, or its result, and that ticket doesn't lift the rule. So the rule is kept, and an unfinished
-attempt copies just the steps made. Watch always copies them all.
-
 ## Using it
 
 - Type an expression or pick an example. Press **Play**, or step with ← and →. Each token travels
@@ -61,7 +54,7 @@ All of that is **Watch**. In **Practise**, the student makes the moves, from ste
   The choices stay under the pointer.
 - **Copy the steps** ends each step's line with its mark, and adds a last line with the score. Until Finish
   or Stop has been made, it copies just the steps made and their score, which starts at "0 of 0", with no
-  forms, value or Stop's reason.
+  forms, value or Stop's reason. The score's line then ends with " (unfinished)".
 - A wrong choice and then **Show me** is a miss. A key that's held down answers once.
 - "No difference so far" becomes "First difference: step N" once the student has made such a step.
 - Switching to Practise forgets the last change of table, as a fresh attempt does.
@@ -108,9 +101,10 @@ Each rule names the files that have its claims, whose terms are in `rules/`, all
    none for a move that the new table doesn't make. Those steps are then marked afresh, so an earlier
    miss there no longer counts. (`lesson.stet`, `attempt.stet`)
 10. **The copied steps have a line for each step, in order, and in Practise just for those made.** In
-    Practise each ends with that step's mark, and the last line is the score. The lines for the expression
-    and the table come first. An unfinished attempt has no other lines, and so none for the result. That
-    any other copy has its forms and value, or its Stop's reason, is only tested. (`working.stet`)
+    Practise each ends with that step's mark, and the last line is the score, which says "(unfinished)"
+    just when neither Finish nor Stop has been made. The lines for the expression and the table come
+    first. An unfinished attempt has no other lines, and so none for the result. That any other copy has
+    its forms and value, or its Stop's reason, is only tested. (`working.stet`)
 
 ### Where the proofs stop
 

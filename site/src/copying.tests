@@ -108,7 +108,7 @@ test "Practise copies the steps made with their marks and score, and Watch copie
     "2. Push - | stack: - | trees: 8 | shown",
     "3. Plant 3 as a tree | stack: - | trees: 8 3 | right",
   ].join("\n")
-  expect copy_from(tab) == "{start}\nScore: 2 of 3 right first time"
+  expect copy_from(tab) == "{start}\nScore: 2 of 3 right first time (unfinished)"
   expect tab.has_text(css(".reply"), "Can't finish")
 
   answer(tab, "Pop, Finish")

@@ -40,8 +40,14 @@ fn lines(expression: Str, lesson: Lesson) -> List<Text> {
     )
   }
 
-  if lesson.last_step() == lesson.run.moves.size { found.append(ending(lesson)) }
-  if lesson.attempt is some(mine) { found.push("Score: {mine.score()}") }
+  has_ended = lesson.last_step() == lesson.run.moves.size
+  if has_ended { found.append(ending(lesson)) }
+  if lesson.attempt is some(mine) {
+    found.push(
+      if has_ended { "Score: {mine.score()}" } else { "Score: {mine.score()} (unfinished)" }
+    )
+  }
+
   found
 }
 

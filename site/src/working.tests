@@ -111,20 +111,21 @@ test "a finished attempt has its marks and its score, whichever step is showing"
 
 test "an unfinished attempt has just the steps made, and no miss on the step being asked" {
   expect copied("8 - 3", practised("8 - 3", each("", "pop")))[2..]
-    == ["Score: 0 of 0 right first time"]
+    == ["Score: 0 of 0 right first time (unfinished)"]
 
   var lesson = practised("8 - 3", "plant show finish")
   lesson.go_to(each(0..=2))
   expect copied("8 - 3", lesson)[2..] == [
     "1. Plant 8 as a tree | stack: (empty) | trees: 8 | right",
     "2. Push - | stack: - | trees: 8 | shown",
-    "Score: 1 of 2 right first time",
+    "Score: 1 of 2 right first time (unfinished)",
   ]
 }
 
 test "a mistake in the expression is copied only once the Stop has been made" {
   first = "1. Plant 1 as a tree | stack: (empty) | trees: 1 | right"
-  expect copied("1)", practised("1)", "plant"))[2..] == [first, "Score: 1 of 1 right first time"]
+  expect copied("1)", practised("1)", "plant"))[2..]
+    == [first, "Score: 1 of 1 right first time (unfinished)"]
   expect copied("1)", practised("1)", "plant drop stop"))[2..] == [
     first,
     "2. Stop at ) | stack: (empty) | trees: 1 | missed",
@@ -141,7 +142,7 @@ test "steps that a change of table lost aren't copied, and neither is the result
     "1. Plant 8 as a tree | stack: (empty) | trees: 8 | right",
     "2. Push - | stack: - | trees: 8 | shown",
     "3. Plant 3 as a tree | stack: - | trees: 8 3 | right",
-    "Score: 2 of 3 right first time",
+    "Score: 2 of 3 right first time (unfinished)",
   ]
 }
 
