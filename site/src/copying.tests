@@ -75,6 +75,15 @@ test "a copy follows the field, and is worded as the list and the last step are"
   expect copied.lines()[2..].join("\n") == shown.join("\n")
 }
 
+test "a value that rounding could change is refused on the page and in the copy" {
+  set_time_limit(120s)
+  tab = watching("7 ^ 360 % 10")
+  tab.click("Last step")
+  expect tab.texts(css("#outcome dd"))
+    == ["((7 ^ 360) % 10)", "7 360 ^ 10 %", "None, since rounding could change it."]
+  expect copy_from(tab).lines().last() == "Value: None, since rounding could change it."
+}
+
 test "an empty field and an overlong one have no button" {
   set_time_limit(120s)
   tab = watching("1".repeat(300))

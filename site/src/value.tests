@@ -106,3 +106,28 @@ test "a whole number of each length keeps every digit up to 40, and is marked be
     if length < 40 { expect value_of("10 ^ {length}") == "1" + "0".repeat(length) }
   }
 }
+
+const too_near = "None, since rounding could change it."
+
+test "a floor, a ceil or a remainder that rounding could change has no value" {
+  text = each(
+    "floor(ln(1000) / ln(10))",
+    "floor(1000 ^ (1/3))",
+    "7 ^ 360 % 10",
+    "ceil(sqrt(2) ^ 2)",
+    "1 + floor(ln(e))",
+  )
+  expect value_of(text) == too_near
+}
+
+test "one that's exact, or clear of a whole number, keeps its value" {
+  (text, value) = each(
+    ("floor(sqrt(10))", "≈ 3"),
+    ("floor(pi * 10 ^ 9)", "≈ 3141592653"),
+    ("7 % pi", "≈ 0.716815"),
+    ("sqrt(2) ^ 2", "≈ 2"),
+    ("floor(6 / 2)", "3"),
+    ("7 ^ 300 % 10", "1"),
+  )
+  expect value_of(text) == value
+}
