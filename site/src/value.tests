@@ -131,3 +131,45 @@ test "one that's exact, or clear of a whole number, keeps its value" {
   )
   expect value_of(text) == value
 }
+
+// Each of these is the number itself, but worked out in floating point.
+fn roundabout_ways(number: Str) -> List<Text> {
+  [
+    "({number} * pi / pi)",
+    "({number} * sqrt(2) ^ 2 / 2)",
+    "({number} * ln(1000) / ln(10) / 3)",
+    "({number} * 1000 ^ (1/3) / 10)",
+    "({number} * (7 ^ 360 / 7 ^ 359 / 7))",
+  ]
+}
+
+test "a roundabout floor, ceil or remainder is the exact one, or is refused at a whole number" (
+  quarters: i16,
+  negated: Bool,
+) {
+  number = "({quarters} / 4)"
+  divisor = if negated { "-0.125" } else { "0.125" }
+  for form in ["floor(x)", "ceil(x)", "x * {divisor} % {divisor}"] {
+    exact = value_of(form.replace("x", number))
+    for way in roundabout_ways(number) {
+      found = value_of(form.replace("x", way))
+      expect found == if quarters % 4 == 0 { Text(too_near) } else { "≈ {exact}" }
+    }
+  }
+}
+
+test "too near is within 1e-12 of a number's size, or of 1 if that's more" {
+  (whole, inside, outside) = each(
+    (0, "0.99e-12", "1.01e-12"),
+    (1, "0.99e-12", "1.01e-12"),
+    (-1000, "0.99e-9", "1.01e-9"),
+    (1_000_000_000, "0.99e-3", "1.01e-3"),
+  )
+  form = each("floor(x)", "ceil(x)", "x * 8 % 8", "x / 8 % -0.125")
+  start = "({whole} * cos(0) {each("+", "-")}"
+  expect value_of(form.replace("x", "{start} {inside})")) == too_near
+  expect value_of(form.replace("x", "{start} {outside})")).starts_with("≈ ")
+}
+
+// The operands are exact, but the quotient is too long to keep, or too large even for a float.
+expect value_of(each("1e200 % 7e-105", "1e200 % 7e-200")) == too_near
