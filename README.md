@@ -129,7 +129,8 @@ These are only tested:
   tested on the page (`copying.tests`). The test browser never refuses a copy, so that message was only
   tried by hand.
 - **The value and its ≈,** by examples, by whole numbers of each length, and by arithmetic that undoes
-  itself on generated numbers.
+  itself on generated numbers. `floor`, `ceil` and `%` in floating point are compared with the exact
+  ones on generated numbers, and tried on both sides of the margin.
 - **The ready-made tables, which of them is lit, and the links,** mostly by examples.
 - **All that's drawn, and what each control calls,** in Chromium. That the page's tokens are those of
   the text in its field is checked after each event of those tests.
@@ -170,7 +171,12 @@ These are only tested:
 - Values are fractions of up to about 300 digits. They fall back to floating point beyond that, and at
   `pi`, `e`, `exp`, `ln`, `sin`, `cos`, `tan`, a `sqrt` that doesn't come out, or an exponent that isn't
   a whole number within ±1000. Rounding can then build up, so a value with a ≈ can be far out:
-  `tan(pi / 2)` is ≈ a huge number, and `floor(ln(1000) / ln(10))` is ≈ 2 and not 3.
+  `1 / sin(pi)` and `tan(pi / 2)` are ≈ huge numbers, though neither has a value.
+- When `floor`, `ceil` or `%` is worked out in floating point, its argument, or for `%` the quotient,
+  mustn't be too near a whole number. That's within 1e-12 times its own size, or within 1e-12 if its size
+  is under 1. Otherwise the expression's value is "None, since rounding could change it." This refuses
+  some values that would have been right, such as `floor(ln(e))`. If there are several reasons for no
+  value, the one that's met first, working from the left, is given.
 - An expression can have up to 300 characters. In the picture, a token that's over 14 columns wide loses
   its middle. A step's heading scrolls if it takes over three lines.
 - A pasted character that an editor would take for a line break, such as U+2028, is a blank to the parser,

@@ -5,6 +5,7 @@ import ./tokens { Token }
 import ./tree { Tree }
 
 const most_whole_digits = 40
+const rounding_margin = 1e-12
 
 // Any name can be called, but only these give a value.
 pub type Function = abs | sqrt | min | max | pow | floor | ceil | exp | ln | sin | cos | tan
@@ -19,6 +20,15 @@ fn Value.new(estimate: F64, exact: Fraction? = none) -> Value {
   near = exact?.to_float() else estimate
   if not near.is_finite() { fail NoValue { why: "part of it is undefined or too large" } }
   Value { near, exact }
+}
+
+// `floor`, `ceil` and `%` jump where an argument or a quotient is whole, so near there the least
+// rounding would ruin them. A quotient that has overflowed is as near as any other huge one.
+fn Value.unless_near_jump(self, deciding: F64) -> Value {
+  is_clear = deciding.is_finite()
+    and (deciding - deciding.round()).abs() > rounding_margin * max(deciding.abs(), 1.0)
+  if @exact is none and not is_clear { fail NoValue { why: "rounding could change it" } }
+  self
 }
 
 // Gives the number, or says why there isn't one. It has a ≈ unless it's known to be just right.
@@ -75,7 +85,8 @@ fn combine(operator: Operator, left: Value, right: Value) -> Value {
     :subtract => Value(x - y, exactly(left, right, (a, b) => a.minus(b)))
     :multiply => Value(x * y, exactly(left, right, (a, b) => a.times(b)))
     :divide => Value(x / y, exactly(left, right, (a, b) => a.over(b)))
-    :remainder => Value(x.floor_mod(y), exactly(left, right, (a, b) => a.floor_mod(b)))
+    :remainder =>
+      Value(x.floor_mod(y), exactly(left, right, (a, b) => a.floor_mod(b))).unless_near_jump(x / y)
     :power => Value(x.pow(y), exactly(left, right, (a, b) => a.raised(try b.to_int())))
     :negate => panic("a minus sign has only one operand")
   }
@@ -92,8 +103,8 @@ fn apply(name: Str, arguments: [Value]) -> Value fails NoValue {
     (some(:max), [x, ..]) => greater(x, apply(name, arguments[1..]))
     (some(:abs), [x]) => Value(x.near.abs(), x.exact?.abs())
     (some(:sqrt), [x]) => Value(x.near.sqrt(), x.exact?.sqrt())
-    (some(:floor), [x]) => Value(x.near.floor(), x.exact?.floor())
-    (some(:ceil), [x]) => Value(x.near.ceil(), x.exact?.ceil())
+    (some(:floor), [x]) => Value(x.near.floor(), x.exact?.floor()).unless_near_jump(x.near)
+    (some(:ceil), [x]) => Value(x.near.ceil(), x.exact?.ceil()).unless_near_jump(x.near)
     (some(:exp), [x]) => Value(x.near.exp())
     (some(:ln), [x]) => Value(x.near.ln())
     (some(:sin), [x]) => Value(x.near.sin())
