@@ -197,3 +197,43 @@ test "pressing the lit table leaves Play, the verdict and Switch back as they we
   tab.click("Switch back")
   expect tab.texts(css("[aria-label='Level 7'] b")) == ["+"]
 }
+
+// Presses Play, and then scrolls back to the table.
+fn playing(width: Int, height: Int) -> BrowserTab {
+  tab = open_tab("/")
+  tab.resize(width, height)
+  tab.click("Play")
+  tab.scroll_by(css("h1"), 0.0, if width > 1000 { -9000.0 } else { 9000.0 })
+  tab
+}
+
+// What mustn't change while an operator is held: the step, and where the table is in the window.
+fn footing(tab: BrowserTab) -> (List<Text>, F64) {
+  (tab.texts(css(".count")), tab.bounding_box(css(".rungs")).y)
+}
+
+test "an operator that's dragged during Play lands where it's let go" {
+  set_time_limit(120s)
+  (width, height) = each((390, 800), (1366, 650))
+  tab = playing(width, height)
+  before = footing(tab)
+  tab.hover(css(".rung b", text: "+"))
+  tab.pointer_down()
+  tab.point_at(css("[aria-label='Level 5']"), 150.0, 20.0)
+  wait(3s)
+  expect footing(tab) == before and tab.texts(css(".play")) == ["Play"]
+  tab.pointer_up()
+  expect tab.texts(css("[aria-label='Level 5'] b")) == ["+", "neg"]
+  expect tab.texts(css("#comparison h2")) == ["First difference: step 4"]
+}
+
+test "Play stays paused when a lifted operator is put back" {
+  set_time_limit(120s)
+  tab = open_tab("/")
+  tab.click("Play")
+  tab.press_in("Move power", "space")
+  tab.press("escape")
+  wait(5s)
+  expect tab.is_visible("Step 1 of 26") and tab.texts(css(".play")) == ["Play"]
+  expect lit(tab) == "Maths"
+}
