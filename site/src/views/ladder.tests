@@ -237,3 +237,60 @@ test "Play stays paused when a lifted operator is put back" {
   expect tab.is_visible("Step 1 of 26") and tab.texts(css(".play")) == ["Play"]
   expect lit(tab) == "Maths"
 }
+
+type Grip = mouse | finger | tap | keys
+
+test "however an operator is picked up, nothing moves until it has landed where it's let go" {
+  set_time_limit(240s)
+  tab = playing(390, 800)
+  grip = each(Grip.all)
+  (chip, rung) = (css(".rung b", text: "+"), css("[aria-label='Level 3']"))
+
+  // The next step falls due between the press and the lift.
+  wait(1900ms)
+  before = footing(tab)
+  match grip {
+    :mouse => {
+      tab.hover(chip)
+      tab.pointer_down()
+      wait(1s)
+      tab.point_at(rung, 150.0, 20.0)
+    }
+    :finger => {
+      tab.finger_down(chip, 4.0, 10.0)
+      wait(1s)
+      tab.finger_move(rung, 150.0, 20.0)
+    }
+    :tap => tab.tap("Move plus")
+    :keys => {
+      tab.press_in("Move plus", "space")
+      tab.press("up")
+    }
+  }
+
+  for key in ["p", "right"] {
+    wait(3s)
+    expect footing(tab) == before and tab.texts(css(".play")) == ["Play"]
+    tab.press(key)
+  }
+
+  expect footing(tab) == before
+  match grip {
+    :mouse => tab.pointer_up()
+    :finger => tab.finger_up()
+    :tap => tab.tap(rung)
+    :keys => tab.press("space")
+  }
+
+  expect tab.texts(css("[aria-label='Level 3'] b")) == ["+"]
+  tab.press("p")
+  expect tab.texts(css(".play")) == ["Pause"]
+}
+
+test "a press on an operator that doesn't pick it up lets Play go on" {
+  set_time_limit(120s)
+  tab = playing(1366, 650)
+  tab.click(css(".rung b", text: "+"))
+  wait(2500ms)
+  expect tab.is_visible("Step 2 of 26") and tab.is_visible("Pause")
+}
