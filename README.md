@@ -21,6 +21,8 @@ no server. It's written in Stet, whose pages are experimental, and it has only b
   The page jumps to the first step that differs, and shows the old and new readings together. If no
   step differs, it says so. That verdict stays in the window with the table, and its **step N** brings
   the step into sight.
+- Picking up an operator, by pointer, finger or keys, pauses Play, even if it's then put back. From the
+  press until it's let go, Play waits and the page's shortcuts do nothing, so no step can scroll the page.
 - A ready-made table is lit just when every operator is on the same level as in it, and each level in
   use groups the same way. Pressing the lit one is no change of table.
 - A step that the table decided has a **What if…** button that reverses it. That swaps the two levels,

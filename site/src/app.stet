@@ -31,6 +31,7 @@ const commands = stepping + Choice.all.map(choice => Command {
 
 // A key that's held down would go on to answer steps that the student hasn't seen.
 fn follow(shortcut: Shortcut, is_held: Bool) {
+  if session.is_operator_held { return }
   match shortcut {
     :back => session.go_to(session.step - 1)
     :next => session.go_to(session.step + 1)

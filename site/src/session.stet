@@ -30,6 +30,9 @@ var lesson = Lesson(
 pub var is_playing = false
 pub var speed = Speed.normal
 
+// A step scrolls the page, so none may come from when an operator is pressed until it's let go.
+pub var is_operator_held = false
+
 // This counts each time that the student or Play asks for a step, even the one that's showing,
 // and each answer.
 pub var steps_taken = 0
@@ -112,10 +115,14 @@ pub fn play_or_pause() {
   @is_playing = not @is_at_end
 }
 
+pub fn pause() { @is_playing = false }
+
+pub fn set_operator_held(is_held: Bool) { @is_operator_held = is_held }
+
 pub fn set_speed(chosen: Speed) { @speed = chosen }
 
 task play {
-  run while @is_playing
+  run while @is_playing and not @is_operator_held
   restart on @speed
 
   while not @is_at_end {

@@ -45,6 +45,16 @@ view Rungs() {
     ),
   )
 
+  live is_lifted = @board.holding is not none
+
+  // A press may turn out to be a click or a scroll, so it only makes Play wait.
+  task keep_still {
+    restart on @is_lifted, @board.is_pressed
+
+    session.set_operator_held(@is_lifted or @board.is_pressed)
+    if @is_lifted { session.pause() }
+  }
+
   <div class="rungs">
     for rung, operators in @rungs key rung {
       level = level_of(rung)
