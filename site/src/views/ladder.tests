@@ -294,3 +294,23 @@ test "a press on an operator that doesn't pick it up lets Play go on" {
   wait(2500ms)
   expect tab.is_visible("Step 2 of 26") and tab.is_visible("Pause")
 }
+
+// Three operators fill a line, so a level can gain or lose one as an operator passes through it.
+test "an operator lands on the level that it's taken to, however full the one that it leaves" {
+  set_time_limit(240s)
+  tab = open_tab("/")
+  for levels in ["2224465", "2244465", "2444465", "4444465", "4444445", "4444444"] {
+    for level in [3, 5] {
+      tab.visit("/?expression=1&table={levels}lllllll")
+      tab.hover(css(".rung b", text: "^"))
+      tab.pointer_down()
+      for passed in [4, level] {
+        tab.point_at(css("[aria-label='Level {passed}']"), 150.0, 20.0)
+        wait(300ms)
+      }
+
+      tab.pointer_up()
+      expect tab.texts(css("[aria-label='Level {level}'] b")).has("^")
+    }
+  }
+}
