@@ -23,6 +23,7 @@ no server. It's written in Stet, whose pages are experimental, and it has only b
   the step into sight.
 - Picking up an operator, by pointer, finger or keys, pauses Play, even if it's then put back. From the
   press until it's let go, Play waits and the page's shortcuts do nothing, so no step can scroll the page.
+  The levels keep their heights during a drag.
 - A ready-made table is lit just when every operator is on the same level as in it, and each level in
   use groups the same way. Pressing the lit one is no change of table.
 - A step that the table decided has a **What if…** button that reverses it. That swaps the two levels,

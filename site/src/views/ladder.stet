@@ -1,5 +1,6 @@
 // The table of priorities, drawn as a ladder on which operators can be moved up and down.
 import icons { Icon }
+import page
 import extra/sortable
 import ../priorities { Level, Operator, Preset, top_level }
 import ../session
@@ -31,6 +32,8 @@ pub view Ladder() {
 }
 
 view Rungs() {
+  // If a level gained or lost a line during a drag, those below it would move under the pointer.
+  var held_heights = List<F64>()
   live rungs = List.filled_by(
     top_level,
     rung => Operator.all.filter(operator => session.priorities.level(operator) == level_of(rung)),
@@ -52,6 +55,7 @@ view Rungs() {
     restart on @is_lifted, @board.is_pressed
 
     session.set_operator_held(@is_lifted or @board.is_pressed)
+    @held_heights = if @board.is_pressed { List.filled_by(top_level, height_of) } else { [] }
     if @is_lifted { session.pause() }
   }
 
@@ -60,7 +64,13 @@ view Rungs() {
       level = level_of(rung)
       <div class="rung" class.vacant={operators.is_empty()}>
         <span class="level">"{level}"</span>
-        <sortable.Column class="operators" board={@board} index={rung} label="Level {level}">
+        <sortable.Column
+          class="operators"
+          board={@board}
+          index={rung}
+          label="Level {level}"
+          style.height={if @held_heights.get(rung) is some(height) { "{height}px" }}
+        >
           view row(operator) {
             <b class.weighed={session.frame.weighs(operator)}>{operator.symbol}</b>
           }
@@ -84,6 +94,10 @@ view GroupingButton(level: Level) {
       :right => { "right"<Icon name={icons.arrow_right}/> }
     }
   </button>
+}
+
+fn height_of(rung: Int) -> F64 {
+  (page.rect(".rung:nth-child({rung + 1}) .operators") else panic("every level is drawn")).height
 }
 
 // Rungs are counted down from the top.
