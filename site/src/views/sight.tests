@@ -17,20 +17,24 @@ const moved_token = ".token.subject:not(.in-dropped)"
 // A token of this height, with its halo, has letters of 12 pixels.
 const readable_height = 31.4
 
-type Visit { tab: BrowserTab, screen: Screen }
+type Visit { tab: BrowserTab, width: Int, height: Int }
 
 fn Visit.new(screen: Screen, has_touch: Bool = false) -> Visit {
+  Visit.sized((screen.width, screen.height), has_touch: has_touch)
+}
+
+fn Visit.sized(size: (Int, Int), has_touch: Bool = true) -> Visit {
+  (width, height) = size
   tab = open_blank_tab()
   if has_touch { tab.add_touch_screen() }
   tab.visit("/")
   tab.set_reduced_motion(true)
-  tab.resize(screen.width, screen.height)
-  Visit { tab, screen }
+  tab.resize(width, height)
+  Visit { tab, width, height }
 }
 
 fn Visit.is_in_window(self, box: BoundingBox) -> Bool {
-  -1.0 < box.x < F64(@screen.width + 1) - box.width
-    and -1.0 < box.y < F64(@screen.height + 1) - box.height
+  -1.0 < box.x < F64(@width + 1) - box.width and -1.0 < box.y < F64(@height + 1) - box.height
 }
 
 // A hover fails if the target is covered or cut off, unless it can scroll to uncover it.
@@ -341,5 +345,32 @@ test "Back stays under the pointer as the forms come and go, in a window of any 
       tab.click(button)
       expect (tab.bounding_box("Back").y - start).abs() < 1.0
     }
+  }
+}
+
+test "in a short window, three moves leave the stack and the new leaf in sight" {
+  set_time_limit(120s)
+  visit = Visit.sized(each((844, 390), (667, 375), (375, 553)))
+  tab = visit.tab
+  tab.type("Expression", "1 + 2 * 3")
+  for presses in ["Next, Next, Next", "Practise, Plant, Push, Plant", "Pop"] {
+    answer(tab, presses)
+    expect visit.move() == ["Plant 2 as a tree", "*", "+", "2"]
+    visit.expect_move_in_sight()
+  }
+
+  expect tab.has_text(css(".reply"), "Can't pop")
+  visit.expect_question_in_sight()
+}
+
+test "Practise's first question comes with the first token in sight, also after a reload" {
+  set_time_limit(120s)
+  visit = Visit.sized((390, 664))
+  visit.tab.click("Practise")
+  for _ in 0..2 {
+    wait(1s)
+    expect visit.move() == ["Ready to parse", "1", "", ""]
+    visit.expect_question_in_sight()
+    visit.tab.reload()
   }
 }
