@@ -62,7 +62,7 @@ test "a fitted picture shows every move, in a room of any size" (
   taller: u8,
 ) {
   text = grown(growths).replace("x", each("x", "a_very_long_name", "x x"))
-  expect_moves_to_show(text, priorities, 300 + 4 * Int(wider), 240 + 2 * Int(taller))
+  expect_moves_to_show(text, priorities, 300 + 4 * Int(wider), 180 + 9 * Int(taller) / 4)
 }
 
 test "a fitted picture shows every move of a deep stack, a tall tree and a wide one" {
@@ -74,7 +74,7 @@ test "a fitted picture shows every move of a deep stack, a tall tree and a wide 
     "1{"^1".repeat(12)}",
     "a_very_long_function({"a_very_long_name,".repeat(11)}-1)",
   )
-  expect_moves_to_show(text, Preset.standard.priorities(), each(300, 364, 936), each(240, 500))
+  expect_moves_to_show(text, Preset.standard.priorities(), each(300, 364, 936), each(180, 240, 500))
 }
 
 fn expect_moves_to_show(text: Str, priorities: Priorities, room: Int, room_height: Int) {

@@ -374,3 +374,113 @@ test "Practise's first question comes with the first token in sight, also after 
     visit.tab.reload()
   }
 }
+
+// These are the smallest, and the smallest of each layout that the styles have.
+const tight_windows: List<(Int, Int)> = [
+  (375, 553),
+  (375, 656),
+  (667, 375),
+  (641, 576),
+  (993, 375),
+]
+
+// The boxes of the next token, the top of the stack and the token that moved.
+fn Visit.token_boxes(self) -> List<BoundingBox> {
+  @tab.bounding_boxes(css("{next_token}, {top_of_stack}, {moved_token}, .terminus.offender"))
+}
+
+// This goes by boxes alone, which is quick enough for every step.
+fn Visit.expect_step_to_fit(self) {
+  [narration, controls] = @tab.bounding_boxes(css(".narration, .controls")) else panic("both show")
+  expect @is_in_window(narration) and @is_in_window(controls)
+  for box in @token_boxes() {
+    expect narration.y + narration.height <= box.y and box.y + box.height <= controls.y
+    expect @is_in_window(box) and box.height >= 25.0
+  }
+
+  // Each has room for a line at least.
+  for box in @tab.bounding_boxes(css(".narration :is(h2, p, button), .said > *")) {
+    holder = if box.y < controls.y { narration } else { controls }
+    expect box.height >= 17.0 and holder.y <= box.y <= holder.y + holder.height - box.height
+  }
+}
+
+test "in the tightest windows, every step fits and the controls keep still, however long the words" {
+  set_time_limit(240s)
+  visit = Visit.sized(each(tight_windows))
+  tab = visit.tab
+  name = "w".repeat(130)
+  for (mode, presses) in [("watch", "Next"), ("practise", "Finish, Show me")] {
+    // This has the longest summary of a table, a contest, and the longest heading, reason and
+    // reply.
+    tab.visit(
+      "/?table=1234567rrrrrrr&expression=-1*{name}(2,(3))^{name}%20{"w".repeat(20)}&mode={mode}"
+    )
+    button = if mode == "watch" { "Next" } else { "Show me" }
+    start = tab.bounding_box(button).y
+    while tab.is_enabled(button) {
+      for label in presses.split(',') {
+        tab.click(label.trim())
+        visit.expect_step_to_fit()
+        expect (tab.bounding_box(button).y - start).abs() < 1.0
+      }
+    }
+
+    visit.expect_move_in_sight()
+    tab.click("Back")
+    visit.expect_step_to_fit()
+  }
+}
+
+test "a long score doesn't crowd out a step that's being reviewed" {
+  set_time_limit(240s)
+  visit = Visit.sized(each((375, 553), (667, 375)))
+  visit.tab.visit("/?expression={"-".repeat(24)}1&mode=practise")
+  for _ in 0..50 { visit.tab.click("Show me") }
+  visit.expect_in_sight(css(".score strong"))
+  visit.tab.click("Shown step 40")
+  visit.expect_step_to_fit()
+}
+
+test "the first screen has the first token and Play, in the tightest windows" {
+  set_time_limit(240s)
+  Visit.sized(each(tight_windows)).expect_step_to_fit()
+}
+
+test "a link to Practise opens at its first question, wherever the page had been scrolled" {
+  set_time_limit(240s)
+  visit = Visit.sized(each(tight_windows))
+  visit.tab.visit("/?mode=practise")
+  visit.expect_step_to_fit()
+  visit.tab.scroll_by(css("h1"), 0.0, 9000.0)
+  visit.tab.reload()
+  wait(1s)
+  visit.expect_step_to_fit()
+}
+
+test "however the page has been scrolled, the controls cover no token that a move depends on" {
+  set_time_limit(240s)
+  visit = Visit.sized(each((375, 553), (390, 664), (667, 375), (1366, 650)))
+  tab = visit.tab
+  for presses in [
+    "8 - 3 - 2",
+    "Level 2 groups left",
+    "Practise, 8 - 3 - 2",
+    "Plant, Push, Plant, Push",
+    "Maths",
+  ] {
+    answer(tab, presses)
+    tab.scroll_by(css("h1"), 0.0, -9000.0)
+    for _ in 0..4 {
+      controls = tab.bounding_box(css(".controls"))
+      expect not visit.token_boxes().any(box => box.overlaps(controls))
+      tab.scroll_by(css("h1"), 0.0, 80.0)
+    }
+  }
+
+  for text in ["", "1 + 2"] {
+    tab.type("Expression", text)
+    wait(1s)
+    visit.expect_in_sight("Expression")
+  }
+}
