@@ -17,6 +17,13 @@ no server. It's written in Stet, whose pages are experimental, and it has only b
   cropped, and slides to show the next token, the top of the stack and the token that moved.
   **Whole picture** shows all of it until the next step. The finished tree is always whole, so a large
   one may need scrolling or zooming.
+- The smallest windows are **375x553** upright and **667x375** sideways. In those and larger ones, each
+  step before Finish shows its heading, the next token, the top of the stack, the token that moved and
+  the controls. A heading, a reason, a reply or a score that has no room scrolls in its place. A short
+  window also has smaller words and no subtitle.
+- The controls never cover a token that the next move depends on. So they float at the window's bottom
+  edge only at the start, below the input's top line, and at the finish. After typing, an example or a
+  change of table, they may have to be scrolled to.
 - Drag an operator to another level, change which way a level groups, or pick a ready-made table.
   The page jumps to the first step that differs, and shows the old and new readings together. If no
   step differs, it says so. That verdict stays in the window with the table, and its **step N** brings
@@ -53,6 +60,8 @@ All of that is **Watch**. In **Practise**, the student makes the moves, from ste
 - If a change to the table alters a step that's been made, the first such step is asked again, and the
   marks from there on are lost. Otherwise the page says "No difference so far", and the step and the
   marks stay. Either way the reply goes, and the two readings aren't shown.
+- Switching to Practise, or opening a link to it, scrolls to the first question if its heading, its token
+  or the controls are out of sight.
 - An answer brings into sight what a step does, with the choices, the reply and a summary of the table.
   The choices stay under the pointer.
 - **Copy the steps** ends each step's line with its mark, and adds a last line with the score. Until Finish
@@ -141,7 +150,10 @@ These are only tested:
   1366x650, 1280x800 and 390x800, on awkward expressions of up to 25 tokens (`views/sight.tests`), and
   for the layout alone on generated expressions, tables and sizes (`layout.tests`). The verdict on a
   change is tested at those sizes too, for each way to change the table. So are the choices, the reply,
-  the score and the forms. A name of hundreds of double-width letters may still overfill a phone.
+  the score and the forms. The steps before Finish are also tested in the smallest window of each
+  layout, on a touch screen, with the longest words.
+- **That an operator lands where it's let go,** and that nothing moves while it's held, by mouse, finger,
+  tap and keys (`views/ladder.tests`).
 - **That preparing the steps, the replies and the copy, and drawing them, never crashes.** The widest and
   deepest expressions that fit are tested. Rules 4, 5 and 7 to 10, and the last sentence of rule 1, hold
   so long as that code doesn't crash.

@@ -42,6 +42,13 @@ details.panel { padding: 0.5rem 1rem; }
 .padded { display: grid; grid-template-columns: minmax(0, 1fr); gap: 0.6rem; padding: 1rem; }
 .padded p { margin: 0; }
 
+/* The controls never float over a token that the next move depends on. At the start that's just the
+   input's top line, which a margin keeps them below, unless the picture can be zoomed and panned. */
+.at-start { --top-line: 76px; }
+.at-start #stage { margin-bottom: calc(-1 * var(--top-line)); }
+.at-start .controls { margin-top: var(--top-line); }
+#player :is(.under-way, .at-start:has(.shrunk)) .controls { bottom: auto; }
+
 /* The button is on the summary's line, but outside the details, which would hide it when closed. */
 .all-steps { position: relative; }
 .all-steps summary { width: fit-content; }
@@ -52,4 +59,14 @@ aside button { scroll-margin-block: 4rem; }
 
 @media (max-width: 62rem) {
   main { grid-template-columns: minmax(0, 1fr); padding-inline: 0.75rem; }
+}
+
+/* This leaves the first screen room for the first token and Play. */
+@media (max-width: 40rem) and (height < 41rem), (height < 36rem) {
+  main { row-gap: 0.5rem; padding-top: 0.5rem; }
+  h1 { font-size: 1.5rem; }
+  hgroup p { display: none; }
+}
+@media (width < 54rem) and (height < 36rem) {
+  header > .wide-only { display: none; }
 }

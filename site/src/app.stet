@@ -124,9 +124,14 @@ view Parse() {
   <section id="parse" class="panel" aria-label="The parse">
     <div id="player">
       <Narration/>
-      <Stage/>
-      if sight.are_forms_raised { <Outcome/> }
-      <Controls/>
+      <div
+        class.at-start={session.step == 0}
+        class.under-way={session.step > 0 and not session.is_finished}
+      >
+        <Stage/>
+        if sight.are_forms_raised { <Outcome/> }
+        <Controls/>
+      </div>
     </div>
     if not sight.are_forms_raised { <Outcome/> }
   </section>

@@ -11,6 +11,9 @@ pub const level_height = 54
 pub const margin = 16
 pub const soil_height = 40
 
+// Drawn as small as can be read, this has a line of the input and the top two places on the stack.
+pub const least_room_height = 180
+
 const character_width = 10
 const longest_label = 14
 const line_height = 48
@@ -18,7 +21,7 @@ const slot_height = 40
 const least_gap = 6
 const widest_gap = 64
 const least_depth = 4 * level_height
-const least_lines = 2
+const height_for_two_lines = least_room_height * 4 / 3 + line_height
 
 pub data Point { x: Int = 0, y: Int = 0 }
 
@@ -144,9 +147,12 @@ pub fn Layout.pane(self, place: Place) -> Pane {
 // dropped.
 pub fn Layout.slides(self, frame: Frame) -> Route {
   latest_line = if frame.next == 0 { @lines[0] } else { @routes[frame.next - 1].input.y }
+  next_line = @routes.get(frame.next)?.input.y else @end.y
   slots = frame.stack.size + if frame.move is some(:close_bracket(_)) { 1 } else { 0 }
   var slides = Route {
-    input: Point { y: max(@lines[0] - latest_line, @last_line() - @end.y) },
+    input: Point {
+      y: (@lines[0] - latest_line).clamp(@last_line() - @end.y, @last_line() - next_line),
+    },
     stack: Point { y: @drop_to_show(@height_of(slots, slot_height)) },
   }
 
@@ -176,6 +182,7 @@ fn Layout.crop(edit self, height: Int) {
   excess = @height() - height
   if excess <= 0 { return }
   @is_cropped = true
+  least_lines = if height >= height_for_two_lines { 2 } else { 1 }
   @lines.truncate(max(@lines.size - excess.ceil_div(line_height), least_lines))
   @top = @last_line() + token_height
   @ground = height - soil_height

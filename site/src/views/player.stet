@@ -7,9 +7,15 @@ import ./prose { Prose }
 import ./sight
 
 pub view Controls() {
-  <div class="controls">
-    if session.attempt is some(attempt) {
-      <Question attempt={attempt}/>
+  <div class="controls" class.with-choices={session.mode is :practise}>
+    if session.attempt is some(attempt) { <Question attempt={attempt}/> }
+    <Stepper/>
+  </div>
+}
+
+view Stepper() {
+  <div class="stepper">
+    if session.mode is :practise {
       <button class="play" disabled={not session.is_asking} on.click={session.answer(:show_me)}>
         "Show me"
       </button>
@@ -75,10 +81,11 @@ pub view Narration() {
     class.practising={session.mode is :practise}
     class.crowded={sight.are_forms_raised}
     class.stopped={session.frame.move is some(:stop(_))}
+    style.--room="{sight.narration_room}px"
   >
     <div role="status">
       <div class="row">
-        <h2><Prose text={session.frame.action}/></h2>
+        <h2 key={session.frame.action}><Prose text={session.frame.action}/></h2>
         if session.differing_step == session.step {
           <span class="badge primary beside-comparison">"First step that differs"</span>
           <span class="badge primary above-comparison">
@@ -91,7 +98,7 @@ pub view Narration() {
       if session.mode is :practise and session.step == 0 {
         <p>"You make the moves. Look at the next token and the top of the stack, and choose."</p>
       } else {
-        <p><Prose text={session.frame.reason}/></p>
+        <p key={session.frame.reason}><Prose text={session.frame.reason}/></p>
       }
     </div>
     if session.frame.contest() is some((waiting, incoming)) {

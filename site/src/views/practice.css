@@ -1,7 +1,12 @@
-.question { display: grid; flex: 1 0 100%; grid-template-columns: minmax(0, 1fr); gap: 0.35rem; outline: none; }
+.question { display: grid; grid-template-columns: minmax(0, 1fr); gap: 0.35rem; outline: none; }
 
 /* A reply's height is reserved, so that the picture doesn't jump when one comes. */
 .said { display: grid; align-items: center; min-height: 1.75rem; }
+/* The rest of a step needs 33rem, so a reply or a score scrolls in what the window has beyond that. */
+.said { --room: max(2.75rem, 100svh - 33rem); }
+.said > * { max-height: var(--room); padding-block: 1px; overflow-y: auto; }
+/* It also has the room of the table's summary. */
+.said > .score { max-height: calc(var(--room) + 1.5rem); }
 p { margin: 0; }
 .reply { color: var(--destructive); }
 
@@ -19,5 +24,13 @@ p { margin: 0; }
 .review [aria-current] { background: var(--selected); }
 
 @media (max-width: 40rem) {
-  .said { min-height: 3lh; font-size: 0.875rem; }
+  .said { min-height: min(3lh, var(--room)); font-size: 0.875rem; }
+}
+
+@media (width > 40rem) and (height < 36rem) {
+  .question { gap: 0.2rem; }
+  .said { min-height: var(--room); line-height: 1.35; }
+  .said, .choices button { font-size: 0.875rem; }
+  .levels { flex-wrap: nowrap; overflow-x: auto; white-space: nowrap; scrollbar-width: none; }
+  .wide-only { display: none; }
 }

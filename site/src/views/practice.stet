@@ -35,7 +35,7 @@ pub view Question(attempt: Attempt) {
 
 view Prompt(attempt: Attempt) {
   if session.is_asking and attempt.reply is some(reply) {
-    <p class="reply"><Prose text={reply}/></p>
+    <p class="reply" key={reply}><Prose text={reply}/></p>
   } else {
     <p>
       if attempt.marks.get(session.step - 1) is some(mark) {

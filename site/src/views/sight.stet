@@ -2,12 +2,18 @@
 // while it's being edited.
 import browser
 import page
+import ../layout { least_room_height }
 import ../priorities { Priorities }
 import ../session
 
 // What the reason and the controls leave of the window, for the picture.
 pub var room_width = 800
 pub var room_height = 600
+
+// What the controls and the least picture leave for the heading and the reason. Even in a window
+// that's too short for them all, it's a line of each.
+pub var narration_room = 600
+const least_narration_room = 56
 
 // At the finish, the forms go above the controls if the window has no room for them below.
 var has_room_below = true
@@ -17,8 +23,10 @@ fn measure() {
   narration = page.rect(".narration") else return
   controls = page.rect(".controls") else return
   @room_width = narration.width.to_int_clamped(240, 4000)
-  @room_height =
-    (window_height() - narration.height - controls.height).floor().to_int_clamped(240, 4000)
+  above_controls = window_height() - controls.height
+  @narration_room =
+    (above_controls - F64(least_room_height)).floor().to_int_clamped(least_narration_room, 4000)
+  @room_height = (above_controls - narration.height).floor().to_int_clamped(least_room_height, 4000)
 }
 
 // Unlike the window's own size, this doesn't change as a phone's address bar comes and goes.
@@ -33,10 +41,13 @@ task watch_window {
   }
 }
 
-// A longer reason leaves less room, so the picture may have to be drawn twice.
+// The controls' height settles the reason's, and that settles the picture's.
 fn settle() {
-  await next_draw()
-  measure()
+  for _ in 0..2 {
+    await next_draw()
+    measure()
+  }
+
   await next_draw()
 }
 
@@ -60,6 +71,18 @@ task follow_steps {
     window.scroll_by(0, bottom_of(page.rect("#player") else return) - window_height())
   } else {
     Window.scroll_to("player")
+  }
+}
+
+// The choices keep below the next token, so that's in sight if they and the heading are.
+task show_first_question {
+  run while session.mode is :practise
+
+  await settle()
+  player = page.rect("#player") else return
+  controls = page.rect(".controls") else return
+  if player.y < 0.0 or bottom_of(controls) > window_height() + 0.5 {
+    Window.scroll_into_view("player")
   }
 }
 

@@ -422,7 +422,9 @@ test "in the tightest windows, every step fits and the controls keep still, howe
       for label in presses.split(',') {
         tab.click(label.trim())
         visit.expect_step_to_fit()
-        expect (tab.bounding_box(button).y - start).abs() < 1.0
+
+        // The page scrolls by whole pixels, once to follow the controls and once to show the rest.
+        expect (tab.bounding_box(button).y - start).abs() < 2.0
       }
     }
 
