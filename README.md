@@ -197,6 +197,12 @@ These are only tested:
 - A pasted character that an editor would take for a line break, such as U+2028, is a blank to the parser,
   and a space in the copied steps.
 - Tokens are drawn from left to right in any alphabet. Only the field follows the browser's order.
+- Steps that a change of table loses are marked afresh, so a score, copied or not, may have no trace of an
+  earlier miss.
+- Panning a zoomed tree past its edge with ← goes back a step, and loses the zoom.
+- For its few seconds, "Copied the steps." can cover the verdict on a change, or a phone's slider and the
+  step's number.
+- The picture's label for a screen reader gives the stack and the trees, and not the next token.
 - Only the expression, the table and the mode are kept, in the address. An example replaces what's typed
   for good, and **Switch back** remembers one table, until the next typing. A reload loses the last
   400 ms of edits, and text that's over the limit.
