@@ -19,8 +19,8 @@ no server. It's written in Stet, whose pages are experimental, and it has only b
   one may need scrolling or zooming.
 - The smallest windows are **375x553** upright and **667x375** sideways. In those and larger ones, each
   step before Finish shows its heading, the next token, the top of the stack, the token that moved and
-  the controls. A heading, a reason, a reply or a score that has no room scrolls in its place. A short
-  window also has smaller words and no subtitle.
+  the controls. A heading, a reason, a reply, a score or a summary of the table that has no room scrolls
+  in its place. A short window also has smaller words and no subtitle.
 - The controls never cover a token that the next move depends on. So they float at the window's bottom
   edge only at the start, below the input's top line, and at the finish. After typing, an example or a
   change of table, they may have to be scrolled to.
@@ -200,8 +200,8 @@ These are only tested:
 - Steps that a change of table loses are marked afresh, so a score, copied or not, may have no trace of an
   earlier miss.
 - Panning a zoomed tree past its edge with ← goes back a step, and loses the zoom.
-- For its few seconds, "Copied the steps." can cover the verdict on a change, or a phone's slider and the
-  step's number.
+- For its few seconds, "Copied the steps." can cover what's at the window's bottom edge, such as the
+  verdict on a change or some of the controls.
 - The picture's label for a screen reader gives the stack and the trees, and not the next token.
 - Only the expression, the table and the mode are kept, in the address. An example replaces what's typed
   for good, and **Switch back** remembers one table, until the next typing. A reload loses the last
