@@ -1,8 +1,9 @@
 import random
 import test_tabs { css, open_tab, wait }
+import ./helpers { shuffled }
 import ./link { write_table }
 import ./model { model_reading }
-import ./priorities { Operator, Preset, top_level }
+import ./priorities { Preset }
 import ./tokens { scan }
 
 with test_tabs
@@ -173,11 +174,7 @@ test "the page reads an expression as the model does, under shuffled tables" {
   var priorities = Preset.standard.priorities(), dice = random.new(1)
   tab = open_tab("/")
   for _ in 0..10 {
-    for operator in Operator.all {
-      level = 1 + dice.below(top_level)
-      priorities = priorities.moved(operator, level).regrouped(level)
-    }
-
+    priorities = shuffled(priorities, edit dice)
     tab.visit("/?expression=&table={write_table(priorities)}")
     tab.paste("Expression", text)
     tab.click("Last step")

@@ -1,14 +1,9 @@
-import ./lesson { Lesson }
+import ./helpers { lesson_on }
 import ./priorities { Preset }
-import ./tokens { scan }
-
-fn practice_on(text: Str) -> Lesson {
-  Lesson(scan(text), Preset.standard.priorities(), mode: :practise)
-}
 
 // Tries all six at every step, and lists the ones that moved.
 fn accepted(text: Str) -> Text {
-  var lesson = practice_on(text), found = List<Text>()
+  var lesson = lesson_on(text, mode: :practise), found = List<Text>()
   while lesson.is_asking() {
     for choice in Choice.all {
       var tried = copy lesson
@@ -60,13 +55,15 @@ fn named_by(heading: Str) -> Choice {
     else panic("no such choice")
 }
 
-fn watched(text: Str, preset: Preset) -> List<Text> {
-  Lesson(scan(text), preset.priorities()).frames[1..].map(frame => frame.action)
+fn headings_in_watch(text: Str, preset: Preset) -> List<Text> {
+  lesson_on(text, priorities: preset.priorities()).frames[1..].map(frame => frame.action)
 }
 
 test "marks come from first answers, whatever the student does" (deeds: List<Deed>) {
   text = each("-1 ^ 2 - f(3 + 4 * 5, 6) - 7", "(1 * 2 + 3 - 4")
-  var lesson = practice_on(text), diary = Diary {}, headings = watched(text, :standard)
+  var lesson = lesson_on(text, mode: :practise)
+  var diary = Diary {}
+  var headings = headings_in_watch(text, :standard)
   for deed in deeds {
     match deed {
       :answer(given) => {
@@ -84,7 +81,7 @@ test "marks come from first answers, whatever the student does" (deeds: List<Dee
       }
       :change(preset) => {
         lesson.change_table(preset.priorities())
-        earlier = replace(edit headings, watched(text, preset))
+        earlier = replace(edit headings, headings_in_watch(text, preset))
         made = List.filled_by(diary.made(), at => at + 1)
         first = made.first_where(step => earlier[step - 1] != headings[step - 1])
         expect lesson.known_difference() == first
@@ -100,7 +97,7 @@ test "marks come from first answers, whatever the student does" (deeds: List<Dee
 }
 
 test "a change loses the miss on a later step, and switching back brings no mark back" {
-  var lesson = practice_on("8 - 3 - 2")
+  var lesson = lesson_on("8 - 3 - 2", mode: :practise)
   for _ in 0..5 { lesson.answer(:show_me) }
   lesson.answer(:choose(:stop))
   lesson.go_to(1)
@@ -117,7 +114,7 @@ test "a change loses the miss on a later step, and switching back brings no mark
 
 test "the widest and the deepest expressions that fit can be missed at their last step" {
   set_time_limit(120s)
-  var lesson = practice_on(each("-1" + "+1".repeat(149), "-".repeat(299) + "1"))
+  var lesson = lesson_on(each("-1" + "+1".repeat(149), "-".repeat(299) + "1"), mode: :practise)
   steps = lesson.run.moves.size
   for step in 1..steps { lesson.answer(:choose(named_by(lesson.frames[step].action))) }
   lesson.answer(:choose(:stop))

@@ -1,9 +1,7 @@
 // Copy the steps, as a student uses it. The page's text is compared with the native build's, which
 // working.tests spells out.
 import test_tabs { BrowserTab, css, open_tab, wait }
-import ./lesson { Lesson }
-import ./priorities { Preset }
-import ./tokens { scan }
+import ./helpers { lesson_on }
 import ./views/practice { answer }
 import ./working
 
@@ -21,17 +19,15 @@ fn copy_from(tab: BrowserTab) -> Text {
   tab.copied() else panic("the clipboard was set")
 }
 
-fn native(expression: Str) -> Text {
-  working.write(expression, Lesson(scan(expression), Preset.standard.priorities()))
-}
+fn native_copy(expression: Str) -> Text { working.write(expression, lesson_on(expression)) }
 
 test "the whole working is copied from step 0, and the list stays closed" {
   set_time_limit(120s)
   tab = watching("1 + 2 * 3")
-  expect copy_from(tab) == native("1 + 2 * 3") and tab.is_visible("Copied the steps.")
+  expect copy_from(tab) == native_copy("1 + 2 * 3") and tab.is_visible("Copied the steps.")
   expect tab.is_visible("Step 0 of 8") and tab.count(css("details[open]")) == 0
   tab.click(css("summary"))
-  expect copy_from(tab) == native("1 + 2 * 3") and tab.count(css("details[open]")) == 1
+  expect copy_from(tab) == native_copy("1 + 2 * 3") and tab.count(css("details[open]")) == 1
 }
 
 test "a copy follows the table, and leaves the verdict and Switch back" {
@@ -45,7 +41,7 @@ test "a copy follows the table, and leaves the verdict and Switch back" {
   expect tab.texts(css("#comparison h2")) == ["First difference: step 4"]
   expect tab.is_visible("Step 4 of 8")
   tab.click("Switch back")
-  expect copy_from(tab) == native("1 + 2 * 3")
+  expect copy_from(tab) == native_copy("1 + 2 * 3")
 }
 
 test "a copy follows the field, and is worded as the list and the last step are" {
@@ -55,7 +51,7 @@ test "a copy follows the field, and is worded as the list and the last step are"
   tab.type("Expression", expression)
   tab.type("Step", "2")
   copied = copy_from(tab)
-  expect copied == native(expression)
+  expect copied == native_copy(expression)
 
   tab.click(css("summary"))
   cells = tab.texts(css(".log td")).map(cell => if cell == "" { Text("(empty)") } else { cell })
@@ -101,7 +97,7 @@ test "Play goes on through a copy, at its own pace" {
   tab = watching("1 + 2 * 3")
   tab.click("Play")
   wait(1500ms)
-  expect copy_from(tab) == native("1 + 2 * 3") and tab.is_visible("Step 1 of 8")
+  expect copy_from(tab) == native_copy("1 + 2 * 3") and tab.is_visible("Step 1 of 8")
   wait(1s)
   expect tab.is_visible("Step 2 of 8") and tab.is_visible("Pause")
 }
@@ -134,7 +130,7 @@ test "Practise copies the steps made with their marks and score, and Watch copie
   tab.click("Missed step 4")
   expect copy_from(tab) == whole and tab.texts(css(".count")) == ["Step 4"]
   tab.click("Watch")
-  expect copy_from(tab) == native("8 - 3")
+  expect copy_from(tab) == native_copy("8 - 3")
 }
 
 test "a copied score says that it's unfinished until Finish or Stop has been made" {
@@ -166,5 +162,5 @@ test "the widest and the deepest expressions that fit are copied whole" {
   set_time_limit(120s)
   (expression, steps) = each(("-1" + "+1".repeat(149), 451), ("-".repeat(299) + "1", 600))
   copied = copy_from(watching(expression))
-  expect copied == native(expression) and copied.lines().size == steps + 5
+  expect copied == native_copy(expression) and copied.lines().size == steps + 5
 }

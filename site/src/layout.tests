@@ -1,5 +1,5 @@
 import ./frames { record, token_labels }
-import ./model { Growth, grown }
+import ./model { FewGrowths, grown }
 import ./priorities { Preset, Priorities }
 import ./run { parse }
 import ./tokens { scan }
@@ -52,8 +52,6 @@ fn expect_tokens_to_have_room(text: Str, priorities: Priorities, room: Int) {
     }
   }
 }
-
-type FewGrowths = List<Growth> where it.size <= 10
 
 test "a fitted picture shows every move, in a room of any size" (
   growths: FewGrowths,

@@ -1,9 +1,7 @@
-import ./model { Growth, grown }
+import ./helpers { lesson_on }
+import ./model { FewGrowths, grown }
 import ./onlooker { expect_words_to_match_the_picture }
 import ./priorities { Preset }
-import ./tokens { scan }
-
-fn lesson_on(text: Str) -> Lesson { Lesson(scan(text), Preset.standard.priorities()) }
 
 test "a step past either end stays at that end" {
   var lesson = lesson_on("1 + 2")
@@ -30,14 +28,11 @@ test "each change is compared with the table just before it" {
   expect lesson.differing_step is none and lesson.step == 7
 }
 
-// Every frame copies every tree, so these are kept to a few dozen tokens.
-type FewGrowths = List<Growth> where it.size <= 10
-
 test "each step's words name what moved in its picture" (
   growths: FewGrowths,
   priorities: Priorities,
 ) {
-  expect_words_to_match_the_picture(Lesson(scan(grown(growths)), priorities))
+  expect_words_to_match_the_picture(lesson_on(grown(growths), priorities: priorities))
 }
 
 test "the words and the picture spell an operator alike, however it was typed" (
@@ -53,7 +48,7 @@ test "a What if changes the tree, and jumps no further than the step that offere
   growths: FewGrowths,
   priorities: Priorities,
 ) {
-  start = Lesson(scan(grown(growths)), priorities)
+  start = lesson_on(grown(growths), priorities: priorities)
   for step, frame in start.frames {
     (waiting, incoming) = frame.contest() else continue
     var lesson = copy start

@@ -106,6 +106,9 @@ fn Model.rest_of_call(edit self) -> Text fails Refused {
 pub type Infix = Operator where it != :negate
 pub type Growth = append(Infix) | append_negative(Infix) | prepend(Infix) | negate | bracket | pass
 
+// Every frame copies every tree, so tests that record frames keep to a few dozen tokens.
+pub type FewGrowths = List<Growth> where it.size <= 10
+
 pub fn grown(growths: [Growth]) -> Text {
   var text = "x"
   for number, growth in growths {

@@ -1,4 +1,5 @@
 import unicode
+import ./helpers { unquoted }
 import ./priorities { Preset }
 import ./run { parse }
 import ./tokens { scan }
@@ -10,7 +11,7 @@ fn said(text: Str, step: Int = 99) -> Text {
   for _ in 1..step { _ = yard.step() }
   before = copy yard
   move = yard.step()
-  "{action(move, before)}: {reason(move, before)}".replace("`", "")
+  unquoted("{action(move, before)}: {reason(move, before)}")
 }
 
 test "a choice between operators cites the table" {

@@ -1,5 +1,6 @@
 import ./choices { choice_for }
-import ./model { Growth, grown }
+import ./helpers { unquoted }
+import ./model { FewGrowths, grown }
 import ./priorities { Preset, Priorities }
 import ./stack { top_operator }
 import ./tokens { scan }
@@ -11,7 +12,7 @@ fn told(text: Str, made: Int, wrong: Choice) -> Text {
   before = copy yard
   due = yard.step()
   expect choice_for(due) != wrong
-  said = reply(wrong, due, before).replace("`", "")
+  said = unquoted(reply(wrong, due, before))
   said.strip_prefix("Can't {wrong.name}: ") else panic("a reply begins with the choice")
 }
 
@@ -57,8 +58,6 @@ test told {
   "1", 1, :stop               => "the input has ended with an empty stack and one tree, so there's no mistake."
   "1 + $", 1, :stop           => "+ is allowed here, so there's a move to make."
 }
-
-type FewGrowths = List<Growth> where it.size <= 6
 
 test "a reply cites the table just when it decides, and knows nothing past the next token" (
   growths: FewGrowths,

@@ -3,12 +3,11 @@
 import random
 import test_tabs { BrowserTab, css, open_tab }
 import ./frames { Place, record }
+import ./helpers { lesson_on, shuffled, unquoted }
 import ./model { Growth, Reading, grown, model_reading }
-import ./priorities { Operator, top_level }
+import ./priorities { Operator }
 
 with test_tabs
-
-fn unquoted(prose: Str) -> Text { prose.replace("`", "") }
 
 fn expect_page_to_show(tab: BrowserTab, expected: Lesson) {
   shown = expected.frames[expected.step]
@@ -58,7 +57,7 @@ test "every kind of move and of mistake is shown as it is natively" {
     "(1 * f(2 + 3",
   ] {
     tab.type("Expression", expression)
-    var expected = Lesson(scan(expression), Preset.standard.priorities())
+    var expected = lesson_on(expression)
     expect_page_to_show(tab, expected)
     for _ in 0..expected.run.moves.size {
       tab.click("Next")
@@ -73,17 +72,13 @@ test "a change of table jumps and compares as it does natively" {
   var dice = random.new(1), same = 0, different = 0
   tab = open_tab("/")
   for round in 0..12 {
-    var start = Preset.standard.priorities()
-    for operator in Operator.all {
-      level = 1 + dice.below(top_level)
-      start = start.moved(operator, level).regrouped(level)
-    }
+    start = shuffled(Preset.standard.priorities(), edit dice)
 
     // Every third one ends in a mistake.
     expression = random_expression(edit dice) + if round % 3 == 0 { " ^ $" } else { "" }
     tab.visit("/?expression=&table={link.write_table(start)}")
     tab.paste("Expression", expression)
-    var expected = Lesson(scan(expression), start)
+    var expected = lesson_on(expression, priorities: start)
     for preset in Preset.all {
       readings = [expected.run.priorities, preset.priorities()].map(
         table => model_reading(expression, table)

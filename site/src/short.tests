@@ -1,9 +1,8 @@
 // site/test/javascript.sh runs this as JavaScript too.
-import ./lesson { Lesson }
+import ./helpers { lesson_on }
 import ./model { model_reading, reading_of }
 import ./onlooker { expect_words_to_match_the_picture }
 import ./priorities { Preset }
-import ./tokens { scan }
 
 const words: List<Text> = ["1", "-", "^", "(", "f(", ",", ")", "$"]
 const most_words = 7
@@ -17,7 +16,7 @@ test "every short expression is read, told and compared as the model says" {
 fn try_from(text: Str, size: Int) -> Int {
   (standard, changed) = (Preset.standard.priorities(), Preset.spreadsheet.priorities())
   (expected, expected_after) = (model_reading(text, standard), model_reading(text, changed))
-  var lesson = Lesson(scan(text), standard)
+  var lesson = lesson_on(text)
   expect reading_of(lesson.run) == expected
   expect_words_to_match_the_picture(lesson)
 

@@ -1,19 +1,17 @@
 import ./choices { Choice }
-import ./model { Growth, grown, model_reading }
+import ./helpers { lesson_on }
+import ./model { FewGrowths, grown, model_reading }
 import ./priorities { Operator, Preset }
-import ./tokens { scan }
 
 fn copied(text: Str, lesson: Lesson) -> List<Text> {
   write(text, lesson).split('\n').list().map(line => Text(line))
 }
 
-fn watched(text: Str, preset: Preset = :standard) -> List<Text> {
-  copied(text, Lesson(scan(text), preset.priorities()))
-}
+fn copied_in_watch(text: Str) -> List<Text> { copied(text, lesson_on(text)) }
 
 // Any word that isn't a choice is Show me.
-fn practised(text: Str, answers: Str) -> Lesson {
-  var lesson = Lesson(scan(text), Preset.standard.priorities(), mode: :practise)
+fn after_answers(text: Str, answers: Str) -> Lesson {
+  var lesson = lesson_on(text, mode: :practise)
   for word in answers.words() {
     lesson.answer(if Choice.from_name(word) is some(choice) { :choose(choice) } else { :show_me })
   }
@@ -22,7 +20,7 @@ fn practised(text: Str, answers: Str) -> Lesson {
 }
 
 test "the working is whole, whichever step is showing" {
-  var lesson = Lesson(scan("1 + 2 * 3"), Preset.standard.priorities())
+  var lesson = lesson_on("1 + 2 * 3")
   lesson.go_to(each(0..=8))
   expect write("1 + 2 * 3", lesson) == """
     Expression: 1 + 2 * 3
@@ -42,7 +40,7 @@ test "the working is whole, whichever step is showing" {
 }
 
 test "malformed input ends with the Stop's reason" {
-  found = watched("(1 + 2")
+  found = copied_in_watch("(1 + 2")
   expect found.size == 9 and found[2] == "1. Push ( | stack: ( | trees: (empty)"
   expect found[7..] == [
     "6. Stop at the end | stack: ( | trees: 1 2 +",
@@ -51,7 +49,7 @@ test "malformed input ends with the Stop's reason" {
 }
 
 test "the expression is as typed, and the steps spell operators as the table does" {
-  found = watched("max(1, −2)×pi")
+  found = copied_in_watch("max(1, −2)×pi")
   expect found.size == 16 and found[0] == "Expression: max(1, −2)×pi"
   expect found[5] == "4. Push - as neg | stack: max( neg | trees: 1"
   expect found[9] == "8. Push * | stack: * | trees: 1 2 neg max:2"
@@ -61,23 +59,25 @@ test "the expression is as typed, and the steps spell operators as the table doe
 
 test "a long name is whole" {
   name = "a_rather_long_name_indeed"
-  found = watched("{name} / 2")
+  found = copied_in_watch("{name} / 2")
   expect found[2] == "1. Plant {name} as a tree | stack: (empty) | trees: {name}"
   expect found.last() == "Value: None, since {name} is unknown."
 }
 
 test "typed spaces and backticks stay in the expression" {
-  found = watched("  1  ` ")
+  found = copied_in_watch("  1  ` ")
   expect found[0] == "Expression:   1  ` "
   expect found[3] == "2. Stop at the backtick | stack: (empty) | trees: 1"
 }
 
 test "a pasted line break doesn't split the expression's line" {
   blank = each("\u{b}", "\u{c}", "\u{85}", "\u{2028}", "\u{2029}")
-  expect watched("1{blank}{blank}+ 2") == watched("1  + 2")
+  expect copied_in_watch("1{blank}{blank}+ 2") == copied_in_watch("1  + 2")
 }
 
-fn levels_of(preset: Preset) -> Text { watched("1", preset: preset)[1] }
+fn levels_of(preset: Preset) -> Text {
+  copied("1", lesson_on("1", priorities: preset.priorities()))[1]
+}
 
 test levels_of {
   :spreadsheet => "Priorities: 6 neg left; 5 ^ left; 4 * / % left; 2 + - left"
@@ -92,7 +92,7 @@ test "the top and the bottom level are given when they're in use" {
 }
 
 test "a finished attempt has its marks and its score, whichever step is showing" {
-  var lesson = practised("8 - 3", "plant show plant finish pop finish")
+  var lesson = after_answers("8 - 3", "plant show plant finish pop finish")
   lesson.go_to(each(0..=5))
   expect write("8 - 3", lesson) == """
     Expression: 8 - 3
@@ -110,10 +110,10 @@ test "a finished attempt has its marks and its score, whichever step is showing"
 }
 
 test "an unfinished attempt has just the steps made, and no miss on the step being asked" {
-  expect copied("8 - 3", practised("8 - 3", each("", "pop")))[2..]
+  expect copied("8 - 3", after_answers("8 - 3", each("", "pop")))[2..]
     == ["Score: 0 of 0 right first time (unfinished)"]
 
-  var lesson = practised("8 - 3", "plant show finish")
+  var lesson = after_answers("8 - 3", "plant show finish")
   lesson.go_to(each(0..=2))
   expect copied("8 - 3", lesson)[2..] == [
     "1. Plant 8 as a tree | stack: (empty) | trees: 8 | right",
@@ -124,9 +124,9 @@ test "an unfinished attempt has just the steps made, and no miss on the step bei
 
 test "a mistake in the expression is copied only once the Stop has been made" {
   first = "1. Plant 1 as a tree | stack: (empty) | trees: 1 | right"
-  expect copied("1)", practised("1)", "plant"))[2..]
+  expect copied("1)", after_answers("1)", "plant"))[2..]
     == [first, "Score: 1 of 1 right first time (unfinished)"]
-  expect copied("1)", practised("1)", "plant drop stop"))[2..] == [
+  expect copied("1)", after_answers("1)", "plant drop stop"))[2..] == [
     first,
     "2. Stop at ) | stack: (empty) | trees: 1 | missed",
     "Stopped: There's no opening bracket on the stack for it to close.",
@@ -135,7 +135,7 @@ test "a mistake in the expression is copied only once the Stop has been made" {
 }
 
 test "steps that a change of table lost aren't copied, and neither is the result" {
-  var lesson = practised("8 - 3 - 2", "plant show plant pop push plant pop finish")
+  var lesson = after_answers("8 - 3 - 2", "plant show plant pop push plant pop finish")
   lesson.change_table(Preset.rightward.priorities())
   expect copied("8 - 3 - 2", lesson)[1..] == [
     "Priorities: 4 + - * / % ^ neg right",
@@ -149,12 +149,9 @@ test "steps that a change of table lost aren't copied, and neither is the result
 test "the steps made are copied alike, whatever is still to come" {
   text = "-1 + 2" + each(" * 3", " - -3", " $", ")", " +")
   answers = "show ".repeat(each(0..=5))
-  expect copied(text, practised(text, answers))[1..]
-    == copied("-1 + 2", practised("-1 + 2", answers))[1..]
+  expect copied(text, after_answers(text, answers))[1..]
+    == copied("-1 + 2", after_answers("-1 + 2", answers))[1..]
 }
-
-// Every frame copies every tree, so these are kept to a few dozen tokens.
-type FewGrowths = List<Growth> where it.size <= 8
 
 // A teacher has only the text, so this reads the table back from its second line.
 fn table_in(line: Str) -> Priorities {
@@ -178,7 +175,7 @@ test "the forms are what the model makes of the copied expression and table" (
   priorities: Priorities,
 ) {
   text = grown(growths)
-  var lesson = Lesson(scan(text), Preset.standard.priorities())
+  var lesson = lesson_on(text)
   lesson.change_table(priorities)
   found = copied(text, lesson)
   :forms(bracketed, postfix) = model_reading(
