@@ -159,8 +159,8 @@ These are only tested:
   so long as that code doesn't crash.
 - **That the page's JavaScript does what the source says.** No proof covers the compiler, which has a
   fault that's described below. `site/test/javascript.sh` runs the short expressions and the tests of
-  the words as JavaScript, and the two scripts beside it those of the values, marks, replies and
-  working. `session.tests` compares the page with the native build at every kind of move and of mistake,
+  the words, values, marks, replies and working as JavaScript.
+  `session.tests` compares the page with the native build at every kind of move and of mistake,
   and over 48 changes of table.
 
 ## Other rules and limits
