@@ -3,6 +3,7 @@ import test_tabs { css, open_tab, wait }
 import ./helpers { shuffled }
 import ./link { write_table }
 import ./model { model_reading }
+import ./page_helpers { enter, lit }
 import ./priorities { Preset }
 import ./tokens { scan }
 
@@ -114,8 +115,7 @@ test "an empty field and an overlong one each get a sentence, and an example rec
   tab = open_tab("/")
   tab.type("Expression", " ")
   expect tab.has_text(css(".empty"), "Type an expression") and tab.count(css("#stage")) == 0
-  tab.type("Expression", "")
-  tab.paste("Expression", "1".repeat(301))
+  enter(tab, "1".repeat(301))
   expect tab.has_text(css(".empty"), "Keep it to 300 characters.")
   tab.click("Quadratic formula")
   tab.click("Last step")
@@ -138,8 +138,7 @@ test "the limit on an expression counts characters, and not bytes" {
 test "the widest and the deepest expressions that fit are drawn whole" {
   set_time_limit(120s)
   tab = open_tab("/")
-  tab.type("Expression", "")
-  tab.paste("Expression", each("-1" + "+1".repeat(149), "-".repeat(299) + "1"))
+  enter(tab, each("-1" + "+1".repeat(149), "-".repeat(299) + "1"))
   tab.click("Last step")
   expect tab.count(css(".in-tree")) == 300 and tab.count(css(".branch")) == 299
 }
@@ -158,13 +157,13 @@ test "a reload and a copied link both bring back the expression and the table" {
   expect address.starts_with("http")
   friend = open_tab("/?{address.cut('?').1 else ""}", browser: "friend")
   expect friend.value("Expression") == "1 + 2 % 3 # &"
-  expect friend.texts(css(".presets [aria-pressed=true]")) == ["Spreadsheet"]
+  expect lit(friend) == "Spreadsheet"
 }
 
 test "a link with a damaged table gets the standard one" {
   set_time_limit(120s)
   tab = open_tab("/?expression=1&table=99")
-  expect tab.texts(css(".presets [aria-pressed=true]")) == ["Maths"]
+  expect lit(tab) == "Maths"
 }
 
 // The model runs natively, and the page as JavaScript.

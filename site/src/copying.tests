@@ -1,29 +1,17 @@
 // Copy the steps, as a student uses it. The page's text is compared with the native build's, which
 // working.tests spells out.
-import test_tabs { BrowserTab, css, open_tab, wait }
+import test_tabs { css, wait }
 import ./helpers { lesson_on }
-import ./views/practice { answer }
+import ./page_helpers { click_each, copy_from, open_page }
 import ./working
 
 with test_tabs
-
-fn watching(expression: Str) -> BrowserTab {
-  tab = open_tab("/?expression=")
-  tab.paste("Expression", expression)
-  tab
-}
-
-fn copy_from(tab: BrowserTab) -> Text {
-  tab.set_clipboard("")
-  tab.click("Copy the steps")
-  tab.copied() else panic("the clipboard was set")
-}
 
 fn native_copy(expression: Str) -> Text { working.write(expression, lesson_on(expression)) }
 
 test "the whole working is copied from step 0, and the list stays closed" {
   set_time_limit(120s)
-  tab = watching("1 + 2 * 3")
+  tab = open_page(expression: "1 + 2 * 3")
   expect copy_from(tab) == native_copy("1 + 2 * 3") and tab.is_visible("Copied the steps.")
   expect tab.is_visible("Step 0 of 8") and tab.count(css("details[open]")) == 0
   tab.click(css("summary"))
@@ -32,7 +20,7 @@ test "the whole working is copied from step 0, and the list stays closed" {
 
 test "a copy follows the table, and leaves the verdict and Switch back" {
   set_time_limit(120s)
-  tab = watching("1 + 2 * 3")
+  tab = open_page(expression: "1 + 2 * 3")
   tab.click("Left to right")
   lines = copy_from(tab).lines()
   expect lines[1] == "Priorities: 5 neg left; 4 + - * / % ^ left"
@@ -47,7 +35,7 @@ test "a copy follows the table, and leaves the verdict and Switch back" {
 test "a copy follows the field, and is worded as the list and the last step are" {
   set_time_limit(120s)
   expression = each("(1 + 2", "max(1, −2)×pi", "a_rather_long_name_indeed / 2", " neg ** `")
-  tab = watching("1")
+  tab = open_page(expression: "1")
   tab.type("Expression", expression)
   tab.type("Step", "2")
   copied = copy_from(tab)
@@ -73,7 +61,7 @@ test "a copy follows the field, and is worded as the list and the last step are"
 
 test "a value that rounding could change is refused on the page and in the copy" {
   set_time_limit(120s)
-  tab = watching("7 ^ 360 % 10")
+  tab = open_page(expression: "7 ^ 360 % 10")
   tab.click("Last step")
   expect tab.texts(css("#outcome dd"))
     == ["((7 ^ 360) % 10)", "7 360 ^ 10 %", "None, since rounding could change it."]
@@ -82,7 +70,7 @@ test "a value that rounding could change is refused on the page and in the copy"
 
 test "an empty field and an overlong one have no button" {
   set_time_limit(120s)
-  tab = watching("1".repeat(300))
+  tab = open_page(expression: "1".repeat(300))
   expect tab.is_visible("Copy the steps")
   tab.paste("Expression", "1")
   expect not tab.is_visible("Copy the steps")
@@ -94,7 +82,7 @@ test "an empty field and an overlong one have no button" {
 
 test "Play goes on through a copy, at its own pace" {
   set_time_limit(120s)
-  tab = watching("1 + 2 * 3")
+  tab = open_page(expression: "1 + 2 * 3")
   tab.click("Play")
   wait(1500ms)
   expect copy_from(tab) == native_copy("1 + 2 * 3") and tab.is_visible("Step 1 of 8")
@@ -104,8 +92,8 @@ test "Play goes on through a copy, at its own pace" {
 
 test "Practise copies the steps made with their marks and score, and Watch copies neither" {
   set_time_limit(120s)
-  tab = watching("8 - 3")
-  answer(tab, "Practise, Plant, Show me, Plant, Finish")
+  tab = open_page(expression: "8 - 3")
+  click_each(tab, "Practise, Plant, Show me, Plant, Finish")
   start = [
     "Expression: 8 - 3",
     "Priorities: 6 ^ right; 5 neg left; 4 * / % left; 2 + - left",
@@ -116,7 +104,7 @@ test "Practise copies the steps made with their marks and score, and Watch copie
   expect copy_from(tab) == "{start}\nScore: 2 of 3 right first time (unfinished)"
   expect tab.has_text(css(".reply"), "Can't finish")
 
-  answer(tab, "Pop, Finish")
+  click_each(tab, "Pop, Finish")
   whole = [
     start,
     "4. Pop - and join two trees | stack: (empty) | trees: 8 3 - | missed",
@@ -135,22 +123,22 @@ test "Practise copies the steps made with their marks and score, and Watch copie
 
 test "a copied score says that it's unfinished until Finish or Stop has been made" {
   set_time_limit(120s)
-  tab = watching("8 - 3")
+  tab = open_page(expression: "8 - 3")
   tab.click("Practise")
   expect copy_from(tab).lines()[2..] == ["Score: 0 of 0 right first time (unfinished)"]
-  answer(tab, "Plant, Push, Plant")
+  click_each(tab, "Plant, Push, Plant")
   expect copy_from(tab).lines()[5..] == ["Score: 3 of 3 right first time (unfinished)"]
-  answer(tab, "Pop, Finish, Back")
+  click_each(tab, "Pop, Finish, Back")
   expect copy_from(tab).lines().last() == "Score: 5 of 5 right first time"
 
   tab.type("Expression", "1 +")
-  answer(tab, "Plant, Push, Stop")
+  click_each(tab, "Plant, Push, Stop")
   expect copy_from(tab).lines().last() == "Score: 3 of 3 right first time"
 }
 
 test "the button is beside All the steps, and clear of it and of the list" {
   set_time_limit(120s)
-  tab = watching("1 + 2")
+  tab = open_page(expression: "1 + 2")
   tab.resize(each(320, 1366), 800)
   tab.click(css("summary"))
   (button, summary) = (tab.bounding_box("Copy the steps"), tab.bounding_box(css("summary")))
@@ -161,6 +149,6 @@ test "the button is beside All the steps, and clear of it and of the list" {
 test "the widest and the deepest expressions that fit are copied whole" {
   set_time_limit(120s)
   (expression, steps) = each(("-1" + "+1".repeat(149), 451), ("-".repeat(299) + "1", 600))
-  copied = copy_from(watching(expression))
+  copied = copy_from(open_page(expression: expression))
   expect copied == native_copy(expression) and copied.lines().size == steps + 5
 }

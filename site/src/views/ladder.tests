@@ -1,6 +1,26 @@
 import test_tabs { BrowserTab, css, open_tab, wait }
+import ../page_helpers {
+  Screen, chip, drag_to, lit, open_page, operators_on, rung, scroll_page, to_bottom, to_top,
+}
 
 with test_tabs
+
+type Grip = mouse | finger | tap | keys
+
+fn rungs(tab: BrowserTab) -> Text {
+  tab.texts(css(".rung:not(.vacant) :is(.level, b, .grouping)")).join(" ")
+}
+
+// The table is at the top of a laptop's page, and at the bottom of a phone's.
+fn play_and_scroll_to_table(tab: BrowserTab, screen: Screen) {
+  tab.click("Play")
+  scroll_page(tab, if screen is :phone { to_bottom } else { to_top })
+}
+
+// What mustn't change while an operator is held: the step, and where the table is in the window.
+fn footing(tab: BrowserTab) -> (List<Text>, F64) {
+  (tab.texts(css(".count")), tab.bounding_box(css(".rungs")).y)
+}
 
 test "regrouping a level jumps to the first step that differs, and can be switched back" {
   set_time_limit(120s)
@@ -23,7 +43,7 @@ test "an operator can be dragged to another level" {
   set_time_limit(120s)
   tab = open_tab("/")
   tab.type("Expression", "1 + 2 * 3")
-  tab.drag(css(".rung b", text: "+"), css("[aria-label='Level 7']"))
+  drag_to(tab, "+", 7)
   expect tab.is_visible("Step 4 of 8") and tab.texts(css(".weighed")) == ["+", "*"]
   expect tab.has_text(css(".narration p"), "+ on level 7 binds tighter than * on level 4.")
 }
@@ -41,7 +61,7 @@ test "an operator can be moved by the keys, which don't step meanwhile" {
   tab.press_in(css("[aria-label='Level 6'] button"), "space")
   tab.press("down")
   tab.press("space")
-  expect tab.texts(css("[aria-label='Level 5'] b")) == ["^", "neg"]
+  expect operators_on(tab, 5) == ["^", "neg"]
   expect tab.is_visible("Step 3 of 7")
 }
 
@@ -62,11 +82,10 @@ test "a change that makes no difference says so, and pauses where it was" {
 test "an operator keeps its grouping on an empty level, and takes that of a level in use" {
   set_time_limit(120s)
   tab = open_tab("/")
-  tab.drag(css(".rung b", text: "^"), css("[aria-label='Level 7']"))
+  drag_to(tab, "^", 7)
   expect tab.is_visible("Level 7 groups right") and tab.is_visible("No difference")
-  wait(1s)
-  tab.drag(css(".rung b", text: "^"), css("[aria-label='Level 2']"))
-  expect tab.texts(css("[aria-label='Level 2'] b")) == ["+", "-", "^"]
+  drag_to(tab, "^", 2)
+  expect operators_on(tab, 2) == ["+", "-", "^"]
   expect tab.is_visible("Level 2 groups left")
 }
 
@@ -99,7 +118,7 @@ test "levels swap with their groupings, and a second press swaps them back" {
 
   tab.type("Step", "7")
   tab.click("What if their levels swapped?")
-  expect tab.texts(css(".presets [aria-pressed=true]")) == ["Maths"]
+  expect lit(tab) == "Maths"
 }
 
 test "operators that tie swap together" {
@@ -112,10 +131,6 @@ test "operators that tie swap together" {
   expect tab.texts(css("#comparison h2")) == ["First difference: step 7"]
   tab.click("Last step")
   expect tab.texts(css("#outcome dd")) == ["(((1 - 2) + 3) * 4)", "1 2 - 3 + 4 *", "8"]
-}
-
-fn rungs(tab: BrowserTab) -> Text {
-  tab.texts(css(".rung:not(.vacant) :is(.level, b, .grouping)")).join(" ")
 }
 
 test "a reload keeps a table that was changed while the expression was too long" {
@@ -145,7 +160,7 @@ test "whatever is in the field, each edit to the table can be undone and outlast
   match each("choose", "regroup", "drag") {
     "choose" => tab.click("Right to left")
     "regroup" => tab.click("Level 2 groups left")
-    else => tab.drag(css(".rung b", text: "+"), css("[aria-label='Level 7']"))
+    else => drag_to(tab, "+", 7)
   }
 
   wait(1s)
@@ -157,13 +172,6 @@ test "whatever is in the field, each edit to the table can be undone and outlast
   tab.reload()
   expect tab.texts(shown) == after
 }
-
-fn drag_to(tab: BrowserTab, symbol: Str, level: Int) {
-  tab.drag(css(".rung b", text: symbol), css("[aria-label='Level {level}']"))
-  wait(1s)
-}
-
-fn lit(tab: BrowserTab) -> Text { tab.texts(css(".presets [aria-pressed=true]")).join(", ") }
 
 test "a ready-made table is lit however the student came to it" {
   set_time_limit(120s)
@@ -195,35 +203,22 @@ test "pressing the lit table leaves Play, the verdict and Switch back as they we
   expect tab.texts(css("#comparison h2")) == ["First difference: step 4"]
   expect tab.is_visible("Pause")
   tab.click("Switch back")
-  expect tab.texts(css("[aria-label='Level 7'] b")) == ["+"]
-}
-
-// Presses Play, and then scrolls back to the table.
-fn playing(width: Int, height: Int) -> BrowserTab {
-  tab = open_tab("/")
-  tab.resize(width, height)
-  tab.click("Play")
-  tab.scroll_by(css("h1"), 0.0, if width > 1000 { -9000.0 } else { 9000.0 })
-  tab
-}
-
-// What mustn't change while an operator is held: the step, and where the table is in the window.
-fn footing(tab: BrowserTab) -> (List<Text>, F64) {
-  (tab.texts(css(".count")), tab.bounding_box(css(".rungs")).y)
+  expect operators_on(tab, 7) == ["+"]
 }
 
 test "an operator that's dragged during Play lands where it's let go" {
   set_time_limit(120s)
-  (width, height) = each((390, 800), (1366, 650))
-  tab = playing(width, height)
+  screen = each(Screen.phone, Screen.laptop)
+  tab = open_page(screen: screen)
+  play_and_scroll_to_table(tab, screen)
   before = footing(tab)
-  tab.hover(css(".rung b", text: "+"))
+  tab.hover(chip("+"))
   tab.pointer_down()
-  tab.point_at(css("[aria-label='Level 5']"), 150.0, 20.0)
+  tab.point_at(rung(5), 150.0, 20.0)
   wait(3s)
   expect footing(tab) == before and tab.texts(css(".play")) == ["Play"]
   tab.pointer_up()
-  expect tab.texts(css("[aria-label='Level 5'] b")) == ["+", "neg"]
+  expect operators_on(tab, 5) == ["+", "neg"]
   expect tab.texts(css("#comparison h2")) == ["First difference: step 4"]
 }
 
@@ -238,28 +233,26 @@ test "Play stays paused when a lifted operator is put back" {
   expect lit(tab) == "Maths"
 }
 
-type Grip = mouse | finger | tap | keys
-
 test "however an operator is picked up, nothing moves until it has landed where it's let go" {
   set_time_limit(240s)
-  tab = playing(390, 800)
+  tab = open_page(screen: :phone)
+  play_and_scroll_to_table(tab, :phone)
   grip = each(Grip.all)
-  (chip, rung) = (css(".rung b", text: "+"), css("[aria-label='Level 3']"))
 
   // The next step falls due between the press and the lift.
   wait(1900ms)
   before = footing(tab)
   match grip {
     :mouse => {
-      tab.hover(chip)
+      tab.hover(chip("+"))
       tab.pointer_down()
       wait(1s)
-      tab.point_at(rung, 150.0, 20.0)
+      tab.point_at(rung(3), 150.0, 20.0)
     }
     :finger => {
-      tab.finger_down(chip, 4.0, 10.0)
+      tab.finger_down(chip("+"), 4.0, 10.0)
       wait(1s)
-      tab.finger_move(rung, 150.0, 20.0)
+      tab.finger_move(rung(3), 150.0, 20.0)
     }
     :tap => tab.tap("Move plus")
     :keys => {
@@ -278,19 +271,20 @@ test "however an operator is picked up, nothing moves until it has landed where 
   match grip {
     :mouse => tab.pointer_up()
     :finger => tab.finger_up()
-    :tap => tab.tap(rung)
+    :tap => tab.tap(rung(3))
     :keys => tab.press("space")
   }
 
-  expect tab.texts(css("[aria-label='Level 3'] b")) == ["+"]
+  expect operators_on(tab, 3) == ["+"]
   tab.press("p")
   expect tab.texts(css(".play")) == ["Pause"]
 }
 
 test "a press on an operator that doesn't pick it up lets Play go on" {
   set_time_limit(120s)
-  tab = playing(1366, 650)
-  tab.click(css(".rung b", text: "+"))
+  tab = open_page(screen: :laptop)
+  play_and_scroll_to_table(tab, :laptop)
+  tab.click(chip("+"))
   wait(2500ms)
   expect tab.is_visible("Step 2 of 26") and tab.is_visible("Pause")
 }
@@ -302,15 +296,15 @@ test "an operator lands on the level that it's taken to, however full the one th
   for levels in ["2224465", "2244465", "2444465", "4444465", "4444445", "4444444"] {
     for level in [3, 5] {
       tab.visit("/?expression=1&table={levels}lllllll")
-      tab.hover(css(".rung b", text: "^"))
+      tab.hover(chip("^"))
       tab.pointer_down()
       for passed in [4, level] {
-        tab.point_at(css("[aria-label='Level {passed}']"), 150.0, 20.0)
+        tab.point_at(rung(passed), 150.0, 20.0)
         wait(300ms)
       }
 
       tab.pointer_up()
-      expect tab.texts(css("[aria-label='Level {level}'] b")).has("^")
+      expect operators_on(tab, level).has("^")
     }
   }
 }

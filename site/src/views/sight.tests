@@ -1,14 +1,11 @@
 // What a student can see without scrolling by hand.
-import test_tabs { BoundingBox, BrowserTab, css, open_blank_tab, open_tab, wait }
-import ./practice { answer }
+import test_tabs { BoundingBox, BrowserTab, css, wait }
+import ../page_helpers {
+  Screen, chip, click_each, enter, open_page, rung, scroll_page, tightest_screens, to_bottom,
+  to_top, usual_screens,
+}
 
 with test_tabs
-
-table Screen | width: Int | height: Int {
-  laptop     | 1366       | 650
-  desktop    | 1280       | 800
-  phone      | 390        | 800
-}
 
 const next_token = "svg > :nth-child(1 of :has(> .in-input)) > .token"
 const top_of_stack = "svg > :nth-last-child(1 of :has(> .in-stack)) > .token"
@@ -17,24 +14,18 @@ const moved_token = ".token.subject:not(.in-dropped)"
 // A token of this height, with its halo, has letters of 12 pixels.
 const readable_height = 31.4
 
-type Visit { tab: BrowserTab, width: Int, height: Int }
+type Visit { tab: BrowserTab, screen: Screen }
 
+// Tokens don't travel, so each is in its place as soon as a step has been taken.
 fn Visit.new(screen: Screen, has_touch: Bool = false) -> Visit {
-  Visit.sized((screen.width, screen.height), has_touch: has_touch)
-}
-
-fn Visit.sized(size: (Int, Int), has_touch: Bool = true) -> Visit {
-  (width, height) = size
-  tab = open_blank_tab()
-  if has_touch { tab.add_touch_screen() }
-  tab.visit("/")
+  tab = open_page(screen: screen, has_touch: has_touch)
   tab.set_reduced_motion(true)
-  tab.resize(width, height)
-  Visit { tab, width, height }
+  Visit { tab, screen }
 }
 
 fn Visit.is_in_window(self, box: BoundingBox) -> Bool {
-  -1.0 < box.x < F64(@width + 1) - box.width and -1.0 < box.y < F64(@height + 1) - box.height
+  -1.0 < box.x < F64(@screen.width + 1) - box.width
+    and -1.0 < box.y < F64(@screen.height + 1) - box.height
 }
 
 // A hover fails if the target is covered or cut off, unless it can scroll to uncover it.
@@ -84,15 +75,14 @@ test "the first join of a long sum is in sight, and so is its root" {
 // Of up to 25 tokens, these have the deepest stack, the widest tree and the longest words.
 test "every move of the most awkward expressions is in sight, on each screen" {
   set_time_limit(240s)
-  visit = Visit(each(Screen.all))
+  visit = Visit(each(usual_screens))
   expression = each(
     "{"-".repeat(22)}(1)",
     "a_long_function({"a_rather_long_name * ".repeat(10)}1, 2)",
     "{"(".repeat(23)}{"w".repeat(20)} {"w".repeat(256)}",
     "1 + x {"w".repeat(294)}",
   )
-  visit.tab.type("Expression", "")
-  visit.tab.paste("Expression", expression)
+  enter(visit.tab, expression)
   while visit.tab.is_enabled("Next") {
     visit.tab.click("Next")
     visit.expect_move_in_sight()
@@ -101,13 +91,13 @@ test "every move of the most awkward expressions is in sight, on each screen" {
 
 test "each way to step brings the move into sight, from either end of the page" {
   set_time_limit(240s)
-  visit = Visit(each(Screen.all))
+  visit = Visit(each(usual_screens))
   tab = visit.tab
   tab.click("Quadratic formula")
   tab.click(css("summary"))
-  for distance in [-9000.0, 9000.0] {
+  for distance in [to_top, to_bottom] {
     for way in ["slider", "right", "left", "Last step", "Back", "Go to step 2", "p", "playing"] {
-      tab.scroll_by(css("h1"), 0.0, distance)
+      scroll_page(tab, distance)
       match way {
         "slider" => tab.type("Step", "9")
         "right" | "left" | "p" => tab.press(way)
@@ -122,7 +112,7 @@ test "each way to step brings the move into sight, from either end of the page" 
 
 test "Next stays under the pointer from the first step to the last" {
   set_time_limit(120s)
-  tab = Visit(each(Screen.all)).tab
+  tab = Visit(each(usual_screens)).tab
   tab.click(each("8 - 3 - 2", "Quadratic formula"))
   tab.hover("Next")
   for _ in 0..31 {
@@ -135,7 +125,7 @@ test "Next stays under the pointer from the first step to the last" {
 
 test "typing never scrolls the field away" {
   set_time_limit(120s)
-  visit = Visit(each(Screen.all))
+  visit = Visit(each(usual_screens))
   visit.tab.click("Play")
   for text in ["1+2+3+4+5+6+7+8+9", "", "-----------1"] {
     visit.tab.type("Expression", text)
@@ -146,10 +136,7 @@ test "typing never scrolls the field away" {
 
 test "the controls keep still on a touch screen, where the words and buttons are larger" {
   set_time_limit(120s)
-  tab = open_blank_tab()
-  tab.add_touch_screen()
-  tab.resize(390, 800)
-  tab.visit("/")
+  tab = open_page(screen: :phone, has_touch: true)
   tab.click("Next")
   start = tab.bounding_box(css(".controls")).y
   while tab.is_enabled("Next") {
@@ -181,12 +168,11 @@ test "on a phone, a ready-made table says what it did, and one press shows the s
 
 test "each way to change the table says what it did, in sight, on each screen" {
   set_time_limit(240s)
-  visit = Visit(each(Screen.all))
+  visit = Visit(each(usual_screens))
   tab = visit.tab
 
   // The longer ending makes a tall picture, and a comparison that's taller than the window.
-  tab.type("Expression", "")
-  tab.paste("Expression", "1 + 2 * 3" + each("", "-1".repeat(90)))
+  enter(tab, "1 + 2 * 3" + each("", "-1".repeat(90)))
   tab.type("Step", "4")
   for (button, verdict) in [
     ("What if their levels swapped?", "First difference: step 4"),
@@ -200,7 +186,7 @@ test "each way to change the table says what it did, in sight, on each screen" {
     visit.expect_verdict(verdict)
   }
 
-  tab.drag(css(".rung b", text: "+"), css("[aria-label='Level 7']"))
+  tab.drag(chip("+"), rung(7))
   visit.expect_verdict("First difference: step 4")
   wait(1s)
   tab.press_in("Move plus", "space")
@@ -214,7 +200,7 @@ test "a picture that grows above the table doesn't push the verdict off a phone"
   tab = visit.tab
   tab.type("Expression", "1^2*3^4+5^6*7^8")
   button = tab.bounding_box("Left to right")
-  tab.scroll_by(css("h1"), 0.0, button.y + button.height - 790.0)
+  scroll_page(tab, button.y + button.height - 790.0)
   tab.click("Left to right")
   visit.expect_verdict("First difference: step 7")
 }
@@ -242,8 +228,8 @@ fn Visit.expect_question_in_sight(self) {
 
 test "a reply is in sight with its two operators, the choices and the table" {
   set_time_limit(120s)
-  visit = Visit(each(Screen.all))
-  answer(visit.tab, "Practise, Plant, Push, Plant, Push, Plant, Push, Plant, Push")
+  visit = Visit(each(usual_screens))
+  click_each(visit.tab, "Practise, Plant, Push, Plant, Push, Plant, Push, Plant, Push")
   expect visit.tab.has_text(css(".reply"), "^ on level 6 binds tighter than - on level 2")
   expect visit.move() == ["Plant 2 as a tree", "-", "^", "2"]
   expect visit.tab.texts(css(".levels li")).map(level => level.replace("Level ", ""))
@@ -251,8 +237,8 @@ test "a reply is in sight with its two operators, the choices and the table" {
   visit.expect_question_in_sight()
 
   // The first two of these keys are wrong.
-  for (distance, key) in [(9000.0, "1"), (-9000.0, "2"), (9000.0, "3"), (-9000.0, "3")] {
-    visit.tab.scroll_by(css("h1"), 0.0, distance)
+  for (distance, key) in [(to_bottom, "1"), (to_top, "2"), (to_bottom, "3"), (to_top, "3")] {
+    scroll_page(visit.tab, distance)
     visit.tab.press(key)
     visit.expect_question_in_sight()
   }
@@ -265,7 +251,7 @@ test "a reply is in sight with its two operators, the choices and the table" {
 // These have the longest reason, the longest reply and the most steps to review.
 test "the choices stay under the pointer, and each answer is in sight, however long the words" {
   set_time_limit(240s)
-  visit = Visit(each(Screen.all))
+  visit = Visit(each(usual_screens))
   tab = visit.tab
   tab.visit("/?expression=&table=1234567rrrrrrr&mode=practise")
   tab.paste(
@@ -301,9 +287,9 @@ fn Visit.expect_forms_in_sight(self) {
 
 test "at the finish, the forms and the value are in sight with the controls" {
   set_time_limit(120s)
-  visit = Visit(each(Screen.all))
+  visit = Visit(each(usual_screens))
   tab = visit.tab
-  answer(tab, "Practise, Plant, Watch, Last step")
+  click_each(tab, "Practise, Plant, Watch, Last step")
   expect tab.texts(css("#outcome dd")) == [
     "((1 + (2 * (3 ^ 2))) - (abs((-4)) / (7 - 5)))",
     "1 2 3 2 ^ * + 4 neg abs:1 7 5 - / -",
@@ -311,12 +297,11 @@ test "at the finish, the forms and the value are in sight with the controls" {
   ]
   visit.expect_forms_in_sight()
   for expression in ["1", "1{"+1".repeat(12)}", "{"-".repeat(24)}{"w".repeat(276)}"] {
-    tab.type("Expression", "")
-    tab.paste("Expression", expression)
+    enter(tab, expression)
     tab.click("Last step")
     visit.expect_forms_in_sight()
-    for distance in [-9000.0, 9000.0] {
-      tab.scroll_by(css("h1"), 0.0, distance)
+    for distance in [to_top, to_bottom] {
+      scroll_page(tab, distance)
       tab.press("right")
       visit.expect_forms_in_sight()
     }
@@ -339,7 +324,7 @@ test "Back stays under the pointer as the forms come and go, in a window of any 
   tab = Visit(:desktop).tab
   for height in [650, 720, 800, 1200] {
     tab.resize(1280, height)
-    answer(tab, "8 - 3 - 2, Next")
+    click_each(tab, "8 - 3 - 2, Next")
     start = tab.bounding_box("Back").y
     for button in ["Last step", "Back"] {
       tab.click(button)
@@ -350,11 +335,12 @@ test "Back stays under the pointer as the forms come and go, in a window of any 
 
 test "in a short window, three moves leave the stack and the new leaf in sight" {
   set_time_limit(120s)
-  visit = Visit.sized(each((844, 390), (667, 375), (375, 553)))
+  visit =
+    Visit(each(Screen.sideways_phone, Screen.least_sideways, Screen.least_upright), has_touch: true)
   tab = visit.tab
   tab.type("Expression", "1 + 2 * 3")
   for presses in ["Next, Next, Next", "Practise, Plant, Push, Plant", "Pop"] {
-    answer(tab, presses)
+    click_each(tab, presses)
     expect visit.move() == ["Plant 2 as a tree", "*", "+", "2"]
     visit.expect_move_in_sight()
   }
@@ -365,7 +351,7 @@ test "in a short window, three moves leave the stack and the new leaf in sight" 
 
 test "Practise's first question comes with the first token in sight, also after a reload" {
   set_time_limit(120s)
-  visit = Visit.sized((390, 664))
+  visit = Visit(:shorter_phone, has_touch: true)
   visit.tab.click("Practise")
   for _ in 0..2 {
     wait(1s)
@@ -374,15 +360,6 @@ test "Practise's first question comes with the first token in sight, also after 
     visit.tab.reload()
   }
 }
-
-// These are the smallest, and the smallest of each layout that the styles have.
-const tight_windows: List<(Int, Int)> = [
-  (375, 553),
-  (375, 656),
-  (667, 375),
-  (641, 576),
-  (993, 375),
-]
 
 // The boxes of the next token, the top of the stack and the token that moved.
 fn Visit.token_boxes(self) -> List<BoundingBox> {
@@ -395,7 +372,7 @@ fn Visit.expect_step_to_fit(self) {
   expect @is_in_window(narration) and @is_in_window(controls)
   for box in @token_boxes() {
     expect narration.y + narration.height <= box.y and box.y + box.height <= controls.y
-    expect @is_in_window(box) and box.height >= 25.0
+    expect @is_in_window(box) and box.height >= readable_height
   }
 
   // Each has room for a line at least.
@@ -407,7 +384,7 @@ fn Visit.expect_step_to_fit(self) {
 
 test "in the tightest windows, every step fits and the controls keep still, however long the words" {
   set_time_limit(240s)
-  visit = Visit.sized(each(tight_windows))
+  visit = Visit(each(tightest_screens), has_touch: true)
   tab = visit.tab
   name = "w".repeat(130)
   for (mode, presses) in [("watch", "Next"), ("practise", "Finish, Show me")] {
@@ -436,7 +413,7 @@ test "in the tightest windows, every step fits and the controls keep still, howe
 
 test "a long score doesn't crowd out a step that's being reviewed" {
   set_time_limit(240s)
-  visit = Visit.sized(each((375, 553), (667, 375)))
+  visit = Visit(each(Screen.least_upright, Screen.least_sideways), has_touch: true)
   visit.tab.visit("/?expression={"-".repeat(24)}1&mode=practise")
   for _ in 0..50 { visit.tab.click("Show me") }
   visit.expect_in_sight(css(".score strong"))
@@ -446,15 +423,15 @@ test "a long score doesn't crowd out a step that's being reviewed" {
 
 test "the first screen has the first token and Play, in the tightest windows" {
   set_time_limit(240s)
-  Visit.sized(each(tight_windows)).expect_step_to_fit()
+  Visit(each(tightest_screens), has_touch: true).expect_step_to_fit()
 }
 
 test "a link to Practise opens at its first question, wherever the page had been scrolled" {
   set_time_limit(240s)
-  visit = Visit.sized(each(tight_windows))
+  visit = Visit(each(tightest_screens), has_touch: true)
   visit.tab.visit("/?mode=practise")
   visit.expect_step_to_fit()
-  visit.tab.scroll_by(css("h1"), 0.0, 9000.0)
+  scroll_page(visit.tab, to_bottom)
   visit.tab.reload()
   wait(1s)
   visit.expect_step_to_fit()
@@ -462,7 +439,8 @@ test "a link to Practise opens at its first question, wherever the page had been
 
 test "however the page has been scrolled, the controls cover no token that a move depends on" {
   set_time_limit(240s)
-  visit = Visit.sized(each((375, 553), (390, 664), (667, 375), (1366, 650)))
+  screen = each(Screen.least_upright, Screen.shorter_phone, Screen.least_sideways, Screen.laptop)
+  visit = Visit(screen, has_touch: true)
   tab = visit.tab
   for presses in [
     "8 - 3 - 2",
@@ -471,12 +449,12 @@ test "however the page has been scrolled, the controls cover no token that a mov
     "Plant, Push, Plant, Push",
     "Maths",
   ] {
-    answer(tab, presses)
-    tab.scroll_by(css("h1"), 0.0, -9000.0)
+    click_each(tab, presses)
+    scroll_page(tab, to_top)
     for _ in 0..4 {
       controls = tab.bounding_box(css(".controls"))
       expect not visit.token_boxes().any(box => box.overlaps(controls))
-      tab.scroll_by(css("h1"), 0.0, 80.0)
+      scroll_page(tab, 80.0)
     }
   }
 
