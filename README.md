@@ -147,7 +147,7 @@ These are only tested:
 - **All that's drawn, and what each control calls,** in Chromium. That the page's tokens are those of
   the text in its field is checked after each event of those tests.
 - **That each move is in sight,** uncovered and in letters of 12 pixels or more. That's tested at
-  1366x650, 1280x800 and 390x800, on awkward expressions of up to 25 tokens (`views/sight.tests`), and
+  1366x650, 1280x800 and 390x800, on awkward expressions of up to 25 tokens (`views/sight/`), and
   for the layout alone on generated expressions, tables and sizes (`layout.tests`). The verdict on a
   change is tested at those sizes too, for each way to change the table. So are the choices, the reply,
   the score and the forms. The steps before Finish are also tested in the smallest window of each
