@@ -61,6 +61,18 @@ test "Play runs to the end, and can be paused, sped up and replayed" {
   expect tab.is_visible("Step 0 of 5") and tab.is_visible("Pause")
 }
 
+test "a link with an unknown mode opens in Watch, where Slow takes four seconds a step" {
+  set_time_limit(120s)
+  tab = open_tab("/?expression=1%2B2&mode=exam")
+  expect tab.is_visible("Step 0 of 5")
+  tab.type("Speed", "Slow")
+  tab.click("Play")
+  wait(3500ms)
+  expect tab.is_visible("Step 1 of 5")
+  wait(1s)
+  expect tab.is_visible("Step 2 of 5")
+}
+
 test "typing a shorter expression stops the playing" {
   set_time_limit(120s)
   tab = open_tab("/")

@@ -173,3 +173,9 @@ test "too near is within 1e-12 of a number's size, or of 1 if that's more" {
 
 // The operands are exact, but the quotient is too long to keep, or too large even for a float.
 expect value_of(each("1e200 % 7e-105", "1e200 % 7e-200")) == too_near
+
+test "of two reasons for no value, the first from the left is given" {
+  expect value_of("floor(ln(e)) + x") == too_near
+  expect value_of("1 / 0 + x") == "None, since it divides by zero."
+  expect value_of(each("x + floor(ln(e))", "x + 1 / 0")) == "None, since x is unknown."
+}

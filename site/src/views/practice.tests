@@ -1,9 +1,19 @@
 import test_tabs { BrowserTab, css, open_tab, wait }
-import ../page_helpers { click_each, open_page, text_of }
+import ../page_helpers { click_each, copy_from, open_page, text_of }
 
 with test_tabs
 
 fn score(tab: BrowserTab) -> Text { text_of(tab, ".score strong, .review > *") }
+
+test "each mode has its own opening words" {
+  set_time_limit(120s)
+  tab = open_page(mode: :practise)
+  expect text_of(tab, ".narration :is(h2, p)")
+    == "Ready to parse | You make the moves. Look at the next token and the top of the stack, and choose."
+  tab.click("Watch")
+  expect text_of(tab, ".narration :is(h2, p)")
+    == "Ready to parse | Press Play or Next to move the first token. Dotted lines show where branches will grow."
+}
 
 test "right choices make the moves, and nothing shows before it's made" {
   set_time_limit(120s)
@@ -68,6 +78,20 @@ test "a mistake in the expression is the student's to find" {
   click_each(tab, "Stop")
   expect text_of(tab, ".narration p") == "( is still on the stack, and no ) came to close it."
   expect score(tab) == "4 of 6 right first time | Missed | 5 | 6"
+}
+
+test "a long name is whole in a heading and a reason, and cut in the picture and a reply" {
+  set_time_limit(120s)
+  tab = open_page(expression: "celsius_to_kelvin(1", mode: :practise)
+  tab.click("Push")
+  expect text_of(tab, ".narration h2") == "Push celsius_to_kelvin("
+  expect text_of(tab, ".in-stack") == "celsius…elvin("
+  click_each(tab, "Plant, Drop")
+  expect text_of(tab, ".reply") == "Can't drop: the input has ended, with no ) for celsius…elvin(."
+  tab.click("Stop")
+  expect text_of(tab, ".narration :is(h2, p)")
+    == "Stop at the end | celsius_to_kelvin( is still on the stack, and no ) came to close it."
+  expect copy_from(tab).lines().last() == "Score: 2 of 3 right first time"
 }
 
 test "a token that can't be read isn't red until the Stop" {

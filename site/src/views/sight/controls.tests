@@ -70,3 +70,20 @@ test "however the page has been scrolled, the controls cover no token that a mov
     visit.expect_in_sight("Expression")
   }
 }
+
+test "the controls float at the start, and after a change of table wait for the next step" {
+  set_time_limit(120s)
+  visit = Visit(:laptop)
+  tab = visit.tab
+  controls = tab.bounding_box(css(".controls"))
+  expect (controls.y + controls.height - 650.0).abs() < 1.0
+
+  title = tab.bounding_box(css("h1"))
+  tab.click("Left to right")
+  expect tab.bounding_box(css("h1")) == title
+  expect not visit.is_in_window(tab.bounding_box(css(".controls")))
+
+  tab.click("step 4")
+  expect tab.is_visible("Step 4 of 26")
+  visit.expect_move_in_sight()
+}
