@@ -126,7 +126,7 @@ view Parse() {
       <Narration/>
       <div
         class.at-start={session.step == 0}
-        class.under-way={session.step > 0 and not session.is_finished}
+        class.under-way={session.step > 0 and not session.is_finish_showing}
       >
         <Stage/>
         if sight.are_forms_raised { <Outcome/> }

@@ -60,6 +60,9 @@ pub fn Lesson.is_asking(self) -> Bool {
   @attempt is not none and @step == @last_step() and @step < @run.moves.size
 }
 
+// Whether the student has made the last step, be it Finish or Stop, whichever step is showing.
+pub fn Lesson.is_attempt_over(self) -> Bool { @attempt?.marks.size == @run.moves.size }
+
 // The first step that differs, unless that would tell of one that the student hasn't come to.
 pub fn Lesson.known_difference(self) -> Size? {
   claim result == @differing_step or (result is none and @attempt is not none)

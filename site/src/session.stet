@@ -33,9 +33,8 @@ pub var speed = Speed.normal
 // A step scrolls the page, so none may come from when an operator is pressed until it's let go.
 pub var is_operator_held = false
 
-// This counts each time that the student or Play asks for a step, even the one that's showing,
-// and each answer.
-pub var steps_taken = 0
+// Each rise in this count asks the views to scroll to the step that's showing.
+pub var scroll_requests = 0
 
 // Views read these and not the whole lesson, so that a step redraws only what it changes.
 pub live is_too_long = @text.char_count() > longest_expression
@@ -48,13 +47,15 @@ pub live step: Int = @lesson.step
 pub live last_step = @lesson.last_step()
 pub live is_at_end = @step == @last_step
 pub live frame: Frame = @frames[@step]
-pub live is_finished = @frame.move is some(:finish)
+pub live is_finish_showing = @frame.move is some(:finish)
 pub live earlier: Run? = @lesson.earlier
-pub live differing_step: Int? = @lesson.known_difference()
 pub live mode: Mode = @lesson.mode()
 pub live attempt: Attempt? = @lesson.attempt
 pub live is_asking = @lesson.is_asking()
-pub live has_made_all = @attempt?.marks.size == @run.moves.size
+pub live is_attempt_over = @lesson.is_attempt_over()
+
+// Views aren't given the lesson's `differing_step`, since in Practise that could give a step away.
+pub live known_difference: Int? = @lesson.known_difference()
 
 tested claim @tokens == tokens_of(@text)
 
@@ -83,12 +84,12 @@ pub fn set_mode(chosen: Mode) {
 pub fn answer(given: Answer) {
   if not @is_asking { return }
   @lesson.answer(given)
-  @steps_taken += 1
+  request_scroll()
 }
 
 pub fn try_again() {
   enter(@text)
-  take_step(0)
+  request_scroll()
 }
 
 pub fn change_table(changed: Priorities) {
@@ -104,15 +105,21 @@ pub fn go_to(wanted: Int) {
 
 fn take_step(wanted: Int) {
   @lesson.go_to(wanted)
-  @steps_taken += 1
+  request_scroll()
 }
+
+pub fn request_scroll() { @scroll_requests += 1 }
 
 // Play makes its first move at once, and starts over if the parse has ended.
 pub fn play_or_pause() {
   if @mode is :practise { return }
-  if @is_playing { return go_to(@step) }
-  go_to(if @is_at_end { 0 } else { @step + 1 })
-  @is_playing = not @is_at_end
+  if @is_playing {
+    pause()
+    request_scroll()
+  } else {
+    take_step(if @is_at_end { 0 } else { @step + 1 })
+    @is_playing = not @is_at_end
+  }
 }
 
 pub fn pause() { @is_playing = false }

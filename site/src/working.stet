@@ -11,7 +11,10 @@ pub fn write(expression: Str, lesson: Lesson) -> Text { lines(expression, lesson
 fn lines(expression: Str, lesson: Lesson) -> List<Text> {
   spec made = if lesson.attempt is some(mine) { mine.marks.size } else { lesson.run.moves.size }
   spec ending_size = if made == lesson.run.moves.size { ending(lesson).size } else { 0 }
+
+  // The harm would be for an unfinished attempt to have a line for a later step, or for the result.
   claim result.size == 2 + made + ending_size + if lesson.attempt is none { 0 } else { 1 }
+
   claim result[0] == expression_line(expression)
   claim result[1] == priorities_line(lesson.run.priorities)
   claim every step in 1..=made { is_line_of(result[step + 1], lesson, step) }
@@ -26,11 +29,6 @@ fn lines(expression: Str, lesson: Lesson) -> List<Text> {
     }
   }
 
-  // The harm would be for an unfinished attempt to have a line for a later step, or for the result.
-  claim if lesson.attempt is some(mine) and mine.marks.size < lesson.run.moves.size {
-    result.size == mine.marks.size + 3
-  }
-
   labels = token_labels(lesson.run.tokens, lesson.frames)
   var found: List<Text> = [expression_line(expression), priorities_line(lesson.run.priorities)]
   for step in 1..=lesson.last_step() {
@@ -40,12 +38,10 @@ fn lines(expression: Str, lesson: Lesson) -> List<Text> {
     )
   }
 
-  has_ended = lesson.last_step() == lesson.run.moves.size
-  if has_ended { found.append(ending(lesson)) }
+  if lesson.attempt is none or lesson.is_attempt_over() { found.append(ending(lesson)) }
   if lesson.attempt is some(mine) {
-    found.push(
-      if has_ended { "Score: {mine.score()}" } else { "Score: {mine.score()} (unfinished)" }
-    )
+    caveat = if lesson.is_attempt_over() { "" } else { " (unfinished)" }
+    found.push("Score: {mine.score()}{caveat}")
   }
 
   found

@@ -12,7 +12,7 @@ pub view Comparison() {
 
   <section id="comparison">
     <h2 class="panel">
-      if session.differing_step is some(step) {
+      if session.known_difference is some(step) {
         "First difference: "
         <button class="link" on.click={session.go_to(step)}>"step {step}"</button>
       } else if session.tokens.is_empty() {
@@ -25,12 +25,12 @@ pub view Comparison() {
     </h2>
     <div class="panel padded">
       if session.mode is :practise {
-        if session.differing_step is some(step) {
+        if session.known_difference is some(step) {
           <p class="muted">"This table decides step {step} differently. Earlier marks are kept."</p>
         } else if not session.tokens.is_empty() {
           <p class="muted">"The steps that you've made are the same under both tables."</p>
         }
-      } else if session.differing_step is some(step) {
+      } else if session.known_difference is some(step) {
         <Side title="Before" frame={record(earlier)[step]} outcome={earlier.outcome}/>
         <Side title="Now" frame={session.frames[step]} outcome={session.run.outcome}/>
       } else if not session.tokens.is_empty() {

@@ -5,11 +5,11 @@ import ./formula { Bracketed, Formula }
 
 // What the parse has come to. The postfix form grows with the trees, and the rest wait for the end.
 pub view Outcome() {
-  size = if session.is_finished { session.text.size } else { 0 }
+  size = if session.is_finish_showing { session.text.size } else { 0 }
 
   <div id="outcome" class="outcome" class.long={size > 40} class.longest={size > 100}>
     match session.run.outcome {
-      :parsed(tree) if session.is_finished => <Forms tree={tree}/>
+      :parsed(tree) if session.is_finish_showing => <Forms tree={tree}/>
       :stopped(_, _) if session.mode is :watch => {
         <SoFar/>
         <p>

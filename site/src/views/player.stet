@@ -86,12 +86,12 @@ pub view Narration() {
     <div role="status">
       <div class="row">
         <h2 key={session.frame.action}><Prose text={session.frame.action}/></h2>
-        if session.differing_step == session.step {
+        if session.known_difference == session.step {
           <span class="badge primary beside-comparison">"First step that differs"</span>
           <span class="badge primary above-comparison">
             "First difference: step {session.step}"
           </span>
-        } else if session.is_asking and session.differing_step == session.step + 1 {
+        } else if session.is_asking and session.known_difference == session.step + 1 {
           <span class="badge primary">"First difference: step {session.step + 1}"</span>
         }
       </div>
@@ -122,8 +122,8 @@ view WhatIf(waiting: Operator, incoming: Operator) {
   </button>
 }
 
-// The jump counts as a step, so that the new picture is brought into sight.
+// Unlike an edit in the table itself, this is made beside the picture, so the page follows the jump.
 fn try_table(changed: Priorities) {
   session.change_table(changed)
-  session.go_to(session.step)
+  session.request_scroll()
 }

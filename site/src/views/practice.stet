@@ -14,9 +14,9 @@ table tone_of(mark: Mark) -> Literal {
 pub view Question(attempt: Attempt) {
   <div class="question" tabindex="-1">
     <div class="said" role="status">
-      if session.has_made_all { <Score attempt={attempt}/> } else { <Prompt attempt={attempt}/> }
+      if session.is_attempt_over { <Score attempt={attempt}/> } else { <Prompt attempt={attempt}/> }
     </div>
-    if not session.has_made_all { <TableSummary/> }
+    if not session.is_attempt_over { <TableSummary/> }
     <div class="choices" role="group" aria-label="Your move">
       for choice in Choice.all {
         <button

@@ -17,7 +17,7 @@ const least_narration_room = 56
 
 // At the finish, the forms go above the controls if the window has no room for them below.
 var has_room_below = true
-pub live are_forms_raised = session.is_finished and not @has_room_below
+pub live are_forms_raised = session.is_finish_showing and not @has_room_below
 
 fn measure() {
   narration = page.rect(".narration") else return
@@ -51,23 +51,23 @@ fn settle() {
   await next_draw()
 }
 
-// Typing and editing the table don't count as steps, since the student is then looking elsewhere.
+// Typing and editing the table request no scroll, since the student is then looking elsewhere.
 task follow_steps {
-  run while session.steps_taken > 0
-  restart on session.steps_taken
+  run while session.scroll_requests > 0
+  restart on session.scroll_requests
 
   controls_bottom = bottom_of(page.rect(".controls") else return)
   await settle()
-  if session.is_finished { await place_forms(controls_bottom) }
+  if session.is_finish_showing { await place_forms(controls_bottom) }
   player = page.rect("#player") else return
 
   // If what's above the controls has grown or shrunk, this keeps them under the pointer.
   window.scroll_by(0, bottom_of(player) - controls_bottom)
   if player.height <= window_height() {
     Window.scroll_into_view(
-      if session.is_finished and not @are_forms_raised { "parse" } else { "player" }
+      if session.is_finish_showing and not @are_forms_raised { "parse" } else { "player" }
     )
-  } else if session.is_finished {
+  } else if session.is_finish_showing {
     window.scroll_by(0, bottom_of(page.rect("#player") else return) - window_height())
   } else {
     Window.scroll_to("player")

@@ -36,14 +36,14 @@ pub view Stage() {
   live whole = arrange(session.tokens, session.labels, session.frames, @room)
 
   task return_to_move {
-    restart on session.steps_taken, session.text
+    restart on session.scroll_requests, session.text
 
     @wants_whole = false
   }
 
   <div id="stage" key={session.text} style.--fitted-height="{@fitted.height_in(@room)}px">
     // Nothing moves at the finish, so that shows the whole tree.
-    if not (@fitted.is_cropped and (@wants_whole or session.is_finished)) {
+    if not (@fitted.is_cropped and (@wants_whole or session.is_finish_showing)) {
       <Picture plan={@fitted} frame={session.frame}/>
     } else if @whole.width > widest_readable(@room) {
       // It can be zoomed at least to its full size.
@@ -53,7 +53,7 @@ pub view Stage() {
     } else {
       <Picture plan={@whole} frame={session.frame}/>
     }
-    if @fitted.is_cropped and not session.is_finished {
+    if @fitted.is_cropped and not session.is_finish_showing {
       <button
         class="small whole"
         aria-pressed={@wants_whole}
