@@ -1,5 +1,5 @@
-// Puts each move into words. Tokens stand between backticks, which the page draws as code.
-import unicode
+// Puts each move into words. Tokens stand between backticks, as backticks.stet describes.
+import ./backticks { quoted }
 import ./priorities { Operator, Priorities }
 import ./value { Function }
 import ./yard { Move, Problem, Yard }
@@ -11,18 +11,18 @@ pub fn action(move: Move, yard: Yard) -> Text {
   claim not result.is_empty()
 
   match move {
-    :plant => "Plant {next_token(yard)} as a tree"
+    :plant => "Plant {next_or_end(yard)} as a tree"
     :push_sign => "Push `-` as `neg`"
-    :push_bracket | :push_call => "Push {next_token(yard)}"
+    :push_bracket | :push_call => "Push {next_or_end(yard)}"
     :push(operator, _) => "Push `{operator.symbol}`"
     :pop(_, :negate, _) => "Pop `neg` onto the last tree"
     :pop(_, operator, _) => "Pop `{operator.symbol}` and join two trees"
     :end_argument => "End an argument at `,`"
     :close_bracket(_) => "Drop the pair of brackets"
     :close_call(at, count) =>
-      "Pop {token(yard, at)} with {count.with_noun("argument", "arguments")}"
+      "Pop {token_or_end(yard, at)} with {count.with_noun("argument", "arguments")}"
     :finish => "Finish"
-    :stop(_) => "Stop at {next_token(yard)}"
+    :stop(_) => "Stop at {next_or_end(yard)}"
   }
 }
 
@@ -89,20 +89,20 @@ fn complaint(problem: Problem, yard: Yard) -> Text {
     :missing_operator => missing_operator(yard)
     :stray_comma => "A comma only belongs between a function's arguments, as in `max(1, 2)`."
     :unopened => "There's no opening bracket on the stack for it to close."
-    :unclosed(at) => "{token(yard, at)} is still on the stack, and no `)` came to close it."
+    :unclosed(at) => "{token_or_end(yard, at)} is still on the stack, and no `)` came to close it."
   }
 }
 
 fn missing_value(yard: Yard) -> Text {
   if yard.tokens.is_empty() { return "There's nothing to parse." }
   if yard.position == 0 {
-    return "An expression has to begin with a value, and {next_token(yard)} can't begin one."
+    return "An expression has to begin with a value, and {next_or_end(yard)} can't begin one."
   }
 
   found = if yard.next_kind() is none {
     "nothing does"
   } else {
-    "{next_token(yard)} can't begin one"
+    "{next_or_end(yard)} can't begin one"
   }
 
   "A value has to follow {previous_token(yard)}, and {found}."
@@ -114,24 +114,15 @@ fn missing_operator(yard: Yard) -> Text {
     return "`{name.text}` is a function, so it needs brackets: `{name.text}(…)`."
   }
 
-  "An operator is missing between {previous_token(yard)} and {next_token(yard)}. To multiply, write `*`."
+  "An operator is missing between {previous_token(yard)} and {next_or_end(yard)}. To multiply, write `*`."
 }
 
-fn previous_token(yard: Yard) -> Text { token(yard, yard.position - 1) }
+fn previous_token(yard: Yard) -> Text { token_or_end(yard, yard.position - 1) }
 
-fn next_token(yard: Yard) -> Text { token(yard, yard.position) }
+fn next_or_end(yard: Yard) -> Text { token_or_end(yard, yard.position) }
 
-fn token(yard: Yard, at: Int) -> Text {
+// Unlike in a reply, a long name is whole.
+fn token_or_end(yard: Yard, at: Int) -> Text {
   found = yard.tokens.get(at) else return "the end"
   quoted(found.text)
-}
-
-// A token's text as it stands in a sentence.
-pub fn quoted(text: Str) -> Text {
-  if text.char_list() is [character]
-      and (unicode.is_default_ignorable(character) or not unicode.is_printable(character)) {
-    return "the non-printing character U+{Int(character).hex(4).upper_ascii()}"
-  }
-
-  if text == "`" { "the backtick" } else { "`{text}`" }
 }

@@ -1,4 +1,5 @@
 // The working as plain text, for a student to keep or hand in.
+import ./backticks { plain }
 import ./frames { Frame, token_labels }
 import ./lesson { Lesson }
 import ./priorities { Priorities }
@@ -93,6 +94,3 @@ fn ending(lesson: Lesson) -> List<Text> {
 fn or_empty(row: Str) -> Str {
   if row.is_empty() { "(empty)" } else { row }
 }
-
-// Backticks only mark what the page draws as code. One that was typed is called "the backtick".
-fn plain(prose: Str) -> Text { prose.replace("`", "") }

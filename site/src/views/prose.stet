@@ -1,6 +1,8 @@
-// A sentence in which whatever stands between backticks is drawn as code.
+import ../backticks { spans }
+
+// A heading, a reason or a reply, with its tokens drawn as code.
 pub view Prose(text: Str) {
-  for index, part in text.split('`').list() key index {
-    if index % 2 == 1 { <code>{part}</code> } else { {part} }
+  for index, span in spans(text) key index {
+    if span.is_code { <code>{span.text}</code> } else { {span.text} }
   }
 }
