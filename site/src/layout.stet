@@ -21,7 +21,17 @@ const slot_height = 40
 const least_gap = 6
 const widest_gap = 64
 const least_depth = 4 * level_height
-const height_for_two_lines = least_room_height * 4 / 3 + line_height
+const height_for_two_lines = longest_readable(least_room_height) + line_height
+
+// The middle of the input's first line, which leaves room above for its caption.
+const first_line = 54
+
+// The stack is at least this wide inside its margins, so that its caption fits below it.
+const least_slot_width = 48
+
+// The search for a width adds the room's width over this at each try. So it takes about 14 tries at
+// most, and shrinks the picture by no more than 2.5% beyond what's needed.
+const width_steps = 40
 
 pub data Point { x: Int = 0, y: Int = 0 }
 
@@ -36,8 +46,8 @@ pub data Branch { parent: Size, key child: Size }
 // `ground` is the line that both stand on. The trees end at `full_width`, even if it's cropped.
 pub data Layout {
   width: Int,
-  full_width: Int = 0,
-  is_cropped: Bool = false,
+  full_width: Int,
+  is_cropped: Bool,
   ground: Int = 0,
   top: Int = 0,
   stack_width: Int,
@@ -46,6 +56,10 @@ pub data Layout {
   routes: List<Route> = [],
   branches: List<Branch> = [],
 }
+
+// What a parse takes up in any room. `width` is for the stack and the trees at their closest, and
+// `depth` is for whichever of them grows taller.
+type Needs { token_widths: List<Int>, stack_width: Int, width: Int, depth: Int }
 
 pub fn Point.plus(self, other: Point) -> Point { Point { x: @x + other.x, y: @y + other.y } }
 
@@ -74,8 +88,9 @@ pub fn width_of(label: Str) -> Int {
   max(token_height, unicode.display_width(shortened(label)) * character_width + 16)
 }
 
-// A picture that has shrunk by more than a quarter is hard to read.
-pub fn widest_readable(room: Int) -> Int { room * 4 / 3 }
+// How much of a layout fits in this many pixels, across or down. A picture that has shrunk by more
+// than a quarter is hard to read.
+pub fn longest_readable(pixels: Int) -> Int { pixels * 4 / 3 }
 
 // The layout is `room` wide, unless its trees need more. Given a `room_height`, it fits the room
 // both ways at a size that can be read, and is cropped if that's what it takes.
@@ -86,34 +101,15 @@ pub fn arrange(
   room: Int,
   room_height: Int? = none,
 ) -> Layout {
-  trees = frames[frames.size - 1].trees
-
-  // A call is drawn without its bracket in a tree, and may be wider there if less of it is cut.
-  widths = List.filled_by(tokens.size, at => max(width_of(labels[at]), width_of(tokens[at].name())))
-  stacked = frames.filter_map(frame => widths[try frame.stack.last()])
-  stack_width = max(stacked.max() else 0, 48) + 2 * margin
-  least_width = stack_width + row_width(trees, widths, least_gap) + margin
-  deepest_stack = frames.map(frame => frame.stack.size).max() else 0
-  depth = max(deepest_stack * slot_height + margin, levels(trees) * level_height)
-
-  var layout = Layout(tokens, max(room, least_width), stack_width, depth)
+  needs = Needs(tokens, labels, frames)
+  var layout = Layout(tokens, needs, max(room, needs.width))
   if room_height is some(height) {
-    // A wider layout is drawn smaller.
-    widest = widest_readable(room)
-    while layout.width != widest and (layout.width > widest or layout.height_in(room) > height) {
-      layout = Layout(tokens, min(layout.width + room / 40, widest), stack_width, depth)
-    }
-
+    layout.shrink_to_fit(tokens, needs, room, height)
     layout.crop(height * layout.width / room)
   }
 
-  layout.full_width = max(layout.width, least_width)
-  if layout.full_width > layout.width { layout.is_cropped = true }
   layout.place_stack(frames)
-
-  gap = min(least_gap + (layout.full_width - least_width) / (leaves(trees) + 1), widest_gap)
-  left = (stack_width + layout.full_width - row_width(trees, widths, gap)) / 2
-  layout.place_trees(trees, left, widths, gap)
+  layout.spread_trees(last_trees(frames), needs)
   layout
 }
 
@@ -169,12 +165,40 @@ fn Layout.drop_to_show(self, y: Int) -> Int { max(@top + margin + token_height -
 
 fn Layout.last_line(self) -> Int { @lines[@lines.size - 1] }
 
+fn Needs.new(tokens: [Token], labels: [Text], frames: [Frame]) -> Needs {
+  trees = last_trees(frames)
+
+  // A call is drawn without its bracket in a tree, and may be wider there if less of it is cut.
+  widths = List.filled_by(tokens.size, at => max(width_of(labels[at]), width_of(tokens[at].name())))
+  stacked = frames.filter_map(frame => widths[try frame.stack.last()])
+  stack_width = max(stacked.max() else 0, least_slot_width) + 2 * margin
+  width = stack_width + row_width(trees, widths, least_gap) + margin
+  deepest_stack = frames.map(frame => frame.stack.size).max() else 0
+  depth = max(deepest_stack * slot_height + margin, levels(trees) * level_height)
+  Needs { token_widths: widths, stack_width, width, depth }
+}
+
 // Has the input and the ground, with nothing on it yet.
-fn Layout.new(tokens: [Token], width: Int, stack_width: Int, depth: Int) -> Layout {
-  var layout = Layout { width, stack_width }
+fn Layout.new(tokens: [Token], needs: Needs, width: Int) -> Layout {
+  var layout = Layout {
+    width,
+    full_width: max(width, needs.width),
+    is_cropped: needs.width > width,
+    stack_width: needs.stack_width,
+  }
+
   layout.place_input(tokens)
-  layout.ground = layout.top + margin + max(depth, least_depth)
+  layout.ground = layout.top + margin + max(needs.depth, least_depth)
   layout
+}
+
+// A wider layout is drawn smaller, and has fewer lines of input. This takes the first that's short
+// enough, or else the widest that can be read.
+fn Layout.shrink_to_fit(edit self, tokens: [Token], needs: Needs, room: Int, room_height: Int) {
+  widest = longest_readable(room)
+  while @width != widest and (@width > widest or @height_in(room) > room_height) {
+    self = Layout(tokens, needs, min(@width + room / width_steps, widest))
+  }
 }
 
 // The input gives up its lines first, since most of it is spent or still far off.
@@ -189,7 +213,7 @@ fn Layout.crop(edit self, height: Int) {
 }
 
 fn Layout.place_input(edit self, tokens: [Token]) {
-  var pen = Point { x: margin, y: 54 }
+  var pen = Point { x: margin, y: first_line }
   @lines.push(pen.y)
   for token in tokens {
     input = @write(edit pen, width_of(token.text))
@@ -222,6 +246,13 @@ fn Layout.place_stack(edit self, frames: [Frame]) {
   }
 }
 
+// The leaves share out any spare width, and the trees stand in the middle of what's left.
+fn Layout.spread_trees(edit self, trees: [Node], needs: Needs) {
+  gap = min(least_gap + (@full_width - needs.width) / (leaves(trees) + 1), widest_gap)
+  left = (@stack_width + @full_width - row_width(trees, needs.token_widths, gap)) / 2
+  @place_trees(trees, left, needs.token_widths, gap)
+}
+
 // Leaves stand on the ground in the order that they were typed, and each root is above its
 // children.
 fn Layout.place_trees(edit self, nodes: [Node], from: Int, widths: [Int], gap: Int) {
@@ -251,6 +282,8 @@ fn Layout.middle_of(self, nodes: [Node]) -> Int? {
 fn Layout.height_of(self, row: Int, row_height: Int) -> Int {
   @ground - slot_height / 2 - (row - 1) * row_height
 }
+
+fn last_trees(frames: [Frame]) -> [Node] { frames[frames.size - 1].trees }
 
 fn row_width(nodes: [Node], widths: [Int], gap: Int) -> Int {
   nodes.sum(node => max(widths[node.at] + gap, row_width(node.children, widths, gap)))

@@ -4,7 +4,7 @@ import extra/zoomable { Zoomable }
 import ../frames { Frame, Place }
 import ../layout {
   Layout, Point, arrange, level_height, margin, shortened, soil_height, token_height,
-  widest_readable, width_of,
+  longest_readable, width_of,
 }
 import ../lesson { Mode }
 import ../session
@@ -45,7 +45,7 @@ pub view Stage() {
     // Nothing moves at the finish, so that shows the whole tree.
     if not (@fitted.is_cropped and (@wants_whole or session.is_finish_showing)) {
       <Picture plan={@fitted} frame={session.frame}/>
-    } else if @whole.width > widest_readable(@room) {
+    } else if @whole.width > longest_readable(@room) {
       // It can be zoomed at least to its full size.
       <Zoomable class="shrunk" label="The yard" most={F64(@whole.width.ceil_div(@room))}>
         <Picture plan={@whole} frame={session.frame}/>
