@@ -11,11 +11,11 @@ import ./yard { Move, Yard }
 pub type Place = input | stack | tree | dropped
 
 // Tokens go by their positions in the input. `subject` is the one that the move was about, and
-// `rival` is the one that the table weighed it against.
+// `rival` is the one that the table weighed it against. The start has no move, and so no reason.
 pub data Frame {
   move: Move? = none,
   action: Text,
-  reason: Text,
+  reason: Text = "",
   subject: Int? = none,
   rival: Int? = none,
   next: Size = 0,
@@ -29,12 +29,7 @@ pub fn record(run: Run) -> List<Frame> {
   claim are_frames_of(result, run)
 
   var yard = Yard(run.tokens, run.priorities)
-  var frames: List<Frame> = [
-    Frame {
-      action: "Ready to parse",
-      reason: "Press Play or Next to move the first token. Dotted lines show where branches will grow.",
-    },
-  ]
+  var frames: List<Frame> = [Frame { action: "Ready to parse" }]
   for made in 0..run.moves.size {
     invariant frames.size == made + 1 and identical(yard, run.yards[made])
     invariant every at in 0..made { frames[at + 1].tells(run.moves[at], run.yards[at]) }

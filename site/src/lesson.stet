@@ -10,9 +10,10 @@ import ./replies
 import ./run { Run, parse }
 import ./tokens { Token }
 
-pub table Mode | label: Str {
-  watch        | "Watch"
-  practise     | "Practise"
+// `opening` stands in for a reason at step 0, which has no move.
+pub table Mode | label: Str | opening: Str {
+  watch        | "Watch"    | "Press Play or Next to move the first token. Dotted lines show where branches will grow."
+  practise     | "Practise" | "You make the moves. Look at the next token and the top of the stack, and choose."
 }
 
 // `earlier` is the parse as it was before the table last changed. Only Practise has an `attempt`.

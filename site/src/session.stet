@@ -47,6 +47,7 @@ pub live step: Int = @lesson.step
 pub live last_step = @lesson.last_step()
 pub live is_at_end = @step == @last_step
 pub live frame: Frame = @frames[@step]
+pub live reason: Text = if @step == 0 { @mode.opening } else { @frame.reason }
 pub live is_finish_showing = @frame.move is some(:finish)
 pub live earlier: Run? = @lesson.earlier
 pub live mode: Mode = @lesson.mode()

@@ -12,7 +12,8 @@ with test_tabs
 fn expect_page_to_show(tab: BrowserTab, expected: Lesson) {
   shown = expected.frames[expected.step]
   expect tab.texts(css(".count")) == ["Step {expected.step} of {expected.frames.size - 1}"]
-  expect tab.texts(css(".narration :is(h2, p)")) == [unquoted(shown.action), unquoted(shown.reason)]
+  words: Str = if shown.move is none { Mode.watch.opening } else { shown.reason }
+  expect tab.texts(css(".narration :is(h2, p)")) == [unquoted(shown.action), unquoted(words)]
 
   names = token_labels(expected.run.tokens, expected.frames)
   var chips = List<(Size, Text)>()

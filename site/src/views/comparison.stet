@@ -1,40 +1,55 @@
 // What the latest change to the table did. In Practise, the two readings would give the tree away.
 import icons { Icon }
 import ../frames { Frame, record }
+import ../lesson { Mode }
 import ../run { Outcome }
 import ../session
 import ./forms { Forms }
 import ./prose { Prose }
 import ./sight
 
+type Verdict = differs(step: Int) | decided_differently(step: Int) | same | same_so_far | no_steps
+
+table verdict_on(has_steps: Bool, mode: Mode, known_difference: Int?) -> Verdict {
+  false | _         | _          => :no_steps
+  true  | :watch    | some(step) => :differs(step)
+  true  | :watch    | none       => :same
+  true  | :practise | some(step) => :decided_differently(step)
+  true  | :practise | none       => :same_so_far
+}
+
 pub view Comparison() {
+  live verdict = verdict_on(not session.tokens.is_empty(), session.mode, session.known_difference)
   earlier = session.earlier else return
 
   <section id="comparison">
     <h2 class="panel">
-      if session.known_difference is some(step) {
-        "First difference: "
-        <button class="link" on.click={session.go_to(step)}>"step {step}"</button>
-      } else if session.tokens.is_empty() {
-        "No steps to compare"
-      } else if session.mode is :practise {
-        "No difference so far"
-      } else {
-        "No difference"
+      match @verdict {
+        :differs(step) | :decided_differently(step) => {
+          "First difference: "
+          <button class="link" on.click={session.go_to(step)}>"step {step}"</button>
+        }
+        :same => "No difference"
+        :same_so_far => "No difference so far"
+        :no_steps => "No steps to compare"
       }
     </h2>
     <div class="panel padded">
-      if session.mode is :practise {
-        if session.known_difference is some(step) {
-          <p class="muted">"This table decides step {step} differently. Earlier marks are kept."</p>
-        } else if not session.tokens.is_empty() {
-          <p class="muted">"The steps that you've made are the same under both tables."</p>
+      match @verdict {
+        :differs(step) => {
+          <Side title="Before" frame={record(earlier)[step]} outcome={earlier.outcome}/>
+          <Side title="Now" frame={session.frames[step]} outcome={session.run.outcome}/>
         }
-      } else if session.known_difference is some(step) {
-        <Side title="Before" frame={record(earlier)[step]} outcome={earlier.outcome}/>
-        <Side title="Now" frame={session.frames[step]} outcome={session.run.outcome}/>
-      } else if not session.tokens.is_empty() {
-        <p class="muted">"This expression takes the same steps as it did before that change."</p>
+        :decided_differently(step) => <p class="muted">
+          "This table decides step {step} differently. Earlier marks are kept."
+        </p>
+        :same => <p class="muted">
+          "This expression takes the same steps as it did before that change."
+        </p>
+        :same_so_far => <p class="muted">
+          "The steps that you've made are the same under both tables."
+        </p>
+        :no_steps => {}
       }
       <button on.click={sight.change_table_in_place(earlier.priorities)}>
         <Icon name={icons.arrow_left_right}/>"Switch back"

@@ -42,7 +42,6 @@ select { width: auto; }
   .narration { position: sticky; top: 0; z-index: 2; }
 }
 
-/* Where the comparison is out of sight below, the badge gives its verdict. */
 @media (width > 62rem) { .above-comparison { display: none; } }
 @media (width <= 62rem) { .beside-comparison { display: none; } }
 

@@ -86,25 +86,28 @@ pub view Narration() {
     <div role="status">
       <div class="row">
         <h2 key={session.frame.action}><Prose text={session.frame.action}/></h2>
-        if session.known_difference == session.step {
-          <span class="badge primary beside-comparison">"First step that differs"</span>
-          <span class="badge primary above-comparison">
-            "First difference: step {session.step}"
-          </span>
-        } else if session.is_asking and session.known_difference == session.step + 1 {
-          <span class="badge primary">"First difference: step {session.step + 1}"</span>
-        }
+        <DifferenceBadge/>
       </div>
-      if session.mode is :practise and session.step == 0 {
-        <p>"You make the moves. Look at the next token and the top of the stack, and choose."</p>
-      } else {
-        <p key={session.frame.reason}><Prose text={session.frame.reason}/></p>
-      }
+      <p key={session.reason}><Prose text={session.reason}/></p>
     </div>
     if session.frame.contest() is some((waiting, incoming)) {
       <WhatIf waiting={waiting} incoming={incoming}/>
     }
   </div>
+}
+
+// Marks the first step that differs, while that's showing or being asked. Where the comparison is
+// out of sight below, the badge repeats its verdict.
+view DifferenceBadge() {
+  step = session.known_difference else return
+  is_showing = step == session.step
+
+  if is_showing or (session.is_asking and step == session.step + 1) {
+    <span class="badge primary">
+      if is_showing { <span class="beside-comparison">"First step that differs"</span> }
+      <span class.above-comparison={is_showing}>"First difference: step {step}"</span>
+    </span>
+  }
 }
 
 // Offers the change to the table that would settle this step's contest the other way.
