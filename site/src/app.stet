@@ -12,7 +12,8 @@ import ./views/forms { Outcome }
 import ./views/ladder { Ladder }
 import ./views/log { StepLog }
 import ./views/player { Controls, Narration }
-import ./views/sight
+import ./views/sight/finish
+import ./views/sight/scrolling  // Its tasks start with the page.
 import ./views/stage { Stage }
 
 type Shortcut = back | next | play | choose(Choice)
@@ -129,11 +130,11 @@ view Parse() {
         class.under-way={session.step > 0 and not session.is_finish_showing}
       >
         <Stage/>
-        if sight.are_forms_raised { <Outcome/> }
+        if finish.are_forms_raised { <Outcome/> }
         <Controls/>
       </div>
     </div>
-    if not sight.are_forms_raised { <Outcome/> }
+    if not finish.are_forms_raised { <Outcome/> }
   </section>
   <div class="all-steps">
     <button class="ghost small" on.click={copy_steps()}>

@@ -6,7 +6,7 @@ import ../run { Outcome }
 import ../session
 import ./forms { Forms }
 import ./prose { Prose }
-import ./sight
+import ./sight/stillness
 
 type Verdict = differs(step: Int) | decided_differently(step: Int) | same | same_so_far | no_steps
 
@@ -51,7 +51,7 @@ pub view Comparison() {
         </p>
         :no_steps => {}
       }
-      <button on.click={sight.change_table_in_place(earlier.priorities)}>
+      <button on.click={stillness.change_table_in_place(earlier.priorities)}>
         <Icon name={icons.arrow_left_right}/>"Switch back"
       </button>
     </div>

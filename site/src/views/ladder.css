@@ -24,7 +24,9 @@
   color: var(--operator-ink);
 }
 .operators :global(li:has(.weighed)) { box-shadow: 0 0 0 2px var(--foreground); }
-/* A level keeps its height during a drag, so the gap takes only the room that's left on a line. */
+/* A level keeps its height during a drag, so the gap takes only the room that's left on a line.
+   `sortable-gap` is the class that extra/sortable was seen to give it. Its guide doesn't promise
+   that, so look at a drag into a full level after any change of toolchain. */
 .operators :global(li.sortable-gap) { flex: 1 1 0; min-width: 0; max-width: 3.9rem; margin-inline: -2.5px; padding: 0; border: 0; }
 b { font: 600 1.15rem var(--code-font); }
 

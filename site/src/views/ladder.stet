@@ -1,10 +1,9 @@
 // The table of priorities, drawn as a ladder on which operators can be moved up and down.
 import icons { Icon }
-import page
 import extra/sortable
 import ../priorities { Level, Operator, Preset, top_level }
 import ../session
-import ./sight
+import ./sight/stillness
 
 pub view Ladder() {
   <section class="panel padded">
@@ -18,7 +17,7 @@ pub view Ladder() {
           class="small"
           data-tip={preset.hint}
           aria-pressed={session.priorities.is_same_as(preset.priorities())}
-          on.click={sight.change_table_in_place(preset.priorities())}
+          on.click={stillness.change_table_in_place(preset.priorities())}
         >
           {preset.label}
         </button>
@@ -32,8 +31,6 @@ pub view Ladder() {
 }
 
 view Rungs() {
-  // If a level gained or lost a line during a drag, those below it would move under the pointer.
-  var held_heights = List<F64>()
   live rungs = List.filled_by(
     top_level,
     rung => Operator.all.filter(operator => session.priorities.level(operator) == level_of(rung)),
@@ -43,21 +40,12 @@ view Rungs() {
     operator => operator,
     operator => operator.title,
     flow: :across,
-    on.move: sight.change_table_in_place(
+    on.move: stillness.change_table_in_place(
       session.priorities.moved(value.id, level_of(value.to.list))
     ),
   )
 
-  live is_lifted = @board.holding is not none
-
-  // A press may turn out to be a click or a scroll, so it only makes Play wait.
-  task keep_still {
-    restart on @is_lifted, @board.is_pressed
-
-    session.set_operator_held(@is_lifted or @board.is_pressed)
-    @held_heights = if @board.is_pressed { List.filled_by(top_level, height_of) } else { [] }
-    if @is_lifted { session.pause() }
-  }
+  live hold = stillness.hold(@board.is_pressed, @board.holding is not none)
 
   <div class="rungs">
     for rung, operators in @rungs key rung {
@@ -69,7 +57,7 @@ view Rungs() {
           board={@board}
           index={rung}
           label="Level {level}"
-          style.height={if @held_heights.get(rung) is some(height) { "{height}px" }}
+          style.height={if @hold.rung_heights.get(rung) is some(height) { "{height}px" }}
         >
           view row(operator) {
             <b class.weighed={session.frame.weighs(operator)}>{operator.symbol}</b>
@@ -87,17 +75,13 @@ view GroupingButton(level: Level) {
   <button
     class="small grouping"
     aria-label="Level {level} groups {grouping.name}"
-    on.click={sight.change_table_in_place(session.priorities.regrouped(level))}
+    on.click={stillness.change_table_in_place(session.priorities.regrouped(level))}
   >
     match grouping {
       :left => { <Icon name={icons.arrow_left}/>"left" }
       :right => { "right"<Icon name={icons.arrow_right}/> }
     }
   </button>
-}
-
-fn height_of(rung: Int) -> F64 {
-  (page.rect(".rung:nth-child({rung + 1}) .operators") else panic("every level is drawn")).height
 }
 
 // Rungs are counted down from the top.

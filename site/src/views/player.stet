@@ -4,7 +4,8 @@ import ../priorities { Operator, Priorities }
 import ../session
 import ./practice { Question }
 import ./prose { Prose }
-import ./sight
+import ./sight/finish
+import ./sight/room
 
 pub view Controls() {
   <div class="controls" class.with-choices={session.mode is :practise}>
@@ -79,9 +80,9 @@ pub view Narration() {
   <div
     class="narration"
     class.practising={session.mode is :practise}
-    class.crowded={sight.are_forms_raised}
+    class.crowded={finish.are_forms_raised}
     class.stopped={session.frame.move is some(:stop(_))}
-    style.--room="{sight.narration_room}px"
+    style.--room="{room.narration_height}px"
   >
     <div role="status">
       <div class="row">
@@ -104,7 +105,9 @@ view DifferenceBadge() {
 
   if is_showing or (session.is_asking and step == session.step + 1) {
     <span class="badge primary">
-      if is_showing { <span class="beside-comparison">"First step that differs"</span> }
+      if is_showing {
+        <span class="beside-comparison">"First step that differs"</span>
+      }
       <span class.above-comparison={is_showing}>"First difference: step {step}"</span>
     </span>
   }
@@ -125,7 +128,8 @@ view WhatIf(waiting: Operator, incoming: Operator) {
   </button>
 }
 
-// Unlike an edit in the table itself, this is made beside the picture, so the page follows the jump.
+// Unlike an edit in the table itself, this is made beside the picture, so the page follows the
+// jump.
 fn try_table(changed: Priorities) {
   session.change_table(changed)
   session.request_scroll()

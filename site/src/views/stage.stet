@@ -9,7 +9,7 @@ import ../layout {
 import ../lesson { Mode }
 import ../session
 import ../tokens { Kind }
-import ./sight
+import ./sight/room
 
 // In Practise, it's for the student to notice a token that can't be read.
 table color_of(kind: Kind, mode: Mode) -> Literal {
@@ -30,10 +30,15 @@ table clip_to(place: Place) -> Literal {
 
 pub view Stage() {
   var wants_whole = false
-  live room = sight.room_width
-  live fitted =
-    arrange(session.tokens, session.labels, session.frames, @room, room_height: sight.room_height)
-  live whole = arrange(session.tokens, session.labels, session.frames, @room)
+  live width = room.picture_width
+  live fitted = arrange(
+    session.tokens,
+    session.labels,
+    session.frames,
+    @width,
+    room_height: room.picture_height,
+  )
+  live whole = arrange(session.tokens, session.labels, session.frames, @width)
 
   task return_to_move {
     restart on session.scroll_requests, session.text
@@ -41,13 +46,13 @@ pub view Stage() {
     @wants_whole = false
   }
 
-  <div id="stage" key={session.text} style.--fitted-height="{@fitted.height_in(@room)}px">
+  <div id="stage" key={session.text} style.--fitted-height="{@fitted.height_in(@width)}px">
     // Nothing moves at the finish, so that shows the whole tree.
     if not (@fitted.is_cropped and (@wants_whole or session.is_finish_showing)) {
       <Picture plan={@fitted} frame={session.frame}/>
-    } else if @whole.width > longest_readable(@room) {
+    } else if @whole.width > longest_readable(@width) {
       // It can be zoomed at least to its full size.
-      <Zoomable class="shrunk" label="The yard" most={F64(@whole.width.ceil_div(@room))}>
+      <Zoomable class="shrunk" label="The yard" most={F64(@whole.width.ceil_div(@width))}>
         <Picture plan={@whole} frame={session.frame}/>
       </Zoomable>
     } else {
