@@ -42,13 +42,6 @@ details.panel { padding: 0.5rem 1rem; }
 .padded { display: grid; grid-template-columns: minmax(0, 1fr); gap: 0.6rem; padding: 1rem; }
 .padded p { margin: 0; }
 
-/* The controls never float over a token that the next move depends on. At the start that's just the
-   input's top line, which a margin keeps them below, unless the picture can be zoomed and panned. */
-.at-start { --top-line: 76px; }
-.at-start #stage { margin-bottom: calc(-1 * var(--top-line)); }
-.at-start .controls { margin-top: var(--top-line); }
-#player :is(.under-way, .at-start:has(.shrunk)) .controls { bottom: auto; }
-
 /* The button is on the summary's line, but outside the details, which would hide it when closed. */
 .all-steps { position: relative; }
 .all-steps summary { width: fit-content; }

@@ -11,10 +11,9 @@ import ./views/entry { Entry }
 import ./views/forms { Outcome }
 import ./views/ladder { Ladder }
 import ./views/log { StepLog }
-import ./views/player { Controls, Narration }
+import ./views/player { Player }
 import ./views/sight/finish
 import ./views/sight/scrolling  // Its tasks start with the page.
-import ./views/stage { Stage }
 
 type Shortcut = back | next | play | choose(Choice)
 
@@ -123,17 +122,7 @@ view Masthead() {
 
 view Parse() {
   <section id="parse" class="panel" aria-label="The parse">
-    <div id="player">
-      <Narration/>
-      <div
-        class.at-start={session.step == 0}
-        class.under-way={session.step > 0 and not session.is_finish_showing}
-      >
-        <Stage/>
-        if finish.are_forms_raised { <Outcome/> }
-        <Controls/>
-      </div>
-    </div>
+    <Player/>
     if not finish.are_forms_raised { <Outcome/> }
   </section>
   <div class="all-steps">

@@ -7,6 +7,7 @@ import ./tokens { Token }
 import ./tree { Node }
 
 pub const token_height = 34
+pub const halo_gap = 4
 pub const level_height = 54
 pub const margin = 16
 pub const soil_height = 40
@@ -25,6 +26,9 @@ const height_for_two_lines = longest_readable(least_room_height) + line_height
 
 // The middle of the input's first line, which leaves room above for its caption.
 const first_line = 54
+
+// Where the tokens on that line end, with their halos and a pixel for the halos' stroke.
+pub const first_line_bottom = first_line + token_height / 2 + halo_gap + 1
 
 // The stack is at least this wide inside its margins, so that its caption fits below it.
 const least_slot_width = 48

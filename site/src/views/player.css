@@ -1,7 +1,5 @@
-/* At the start and the finish they keep to the window's bottom edge, as far as style.css lets them. */
 .controls {
-  position: sticky;
-  bottom: 0;
+  position: relative;
   z-index: 3;
   display: grid;
   grid-template-columns: minmax(0, 1fr);
@@ -10,6 +8,14 @@
   border-top: 1px solid var(--border);
   background: var(--card);
 }
+
+/* The controls float at the window's bottom edge only where they can't cover a token that the next
+   move depends on. That's at the finish, and at the start, when the only such token is on the input's
+   first line. A margin keeps them below that line, which it can't do in a picture that can be zoomed. */
+.at-finish .controls, .at-start:not(:has(:global(.shrunk))) .controls { position: sticky; bottom: 0; }
+.at-start .controls { margin-top: var(--first-line-bottom); }
+.at-start :global(#stage) { margin-bottom: calc(-1 * var(--first-line-bottom)); }
+
 .stepper { display: flex; flex-wrap: wrap; align-items: center; gap: 0.4rem; }
 .play { min-width: 6rem; }
 input { flex: 1 1 6rem; width: 6rem; }

@@ -1,13 +1,32 @@
-// The controls that move through the steps, and the reason for the one that's showing.
+// The step that's showing: its reason, its picture, and the controls that move to another.
 import icons { Icon }
+import ../layout { first_line_bottom }
 import ../priorities { Operator, Priorities }
 import ../session
+import ./forms { Outcome }
 import ./practice { Question }
 import ./prose { Prose }
 import ./sight/finish
 import ./sight/room
+import ./stage { Stage }
 
-pub view Controls() {
+// The inner box is as far as the controls can float. player.css says when they do.
+pub view Player() {
+  <div id="player">
+    <Narration/>
+    <div
+      class.at-start={session.step == 0}
+      class.at-finish={session.is_finish_showing}
+      style.--first-line-bottom="{first_line_bottom}px"
+    >
+      <Stage/>
+      if finish.are_forms_raised { <Outcome/> }
+      <Controls/>
+    </div>
+  </div>
+}
+
+view Controls() {
   <div class="controls" class.with-choices={session.mode is :practise}>
     if session.attempt is some(attempt) { <Question attempt={attempt}/> }
     <Stepper/>
@@ -76,7 +95,7 @@ view PlayButton() {
   </button>
 }
 
-pub view Narration() {
+view Narration() {
   <div
     class="narration"
     class.practising={session.mode is :practise}

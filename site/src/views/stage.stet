@@ -3,7 +3,7 @@
 import extra/zoomable { Zoomable }
 import ../frames { Frame, Place }
 import ../layout {
-  Layout, Point, arrange, level_height, margin, shortened, soil_height, token_height,
+  Layout, Point, arrange, halo_gap, level_height, margin, shortened, soil_height, token_height,
   longest_readable, width_of,
 }
 import ../lesson { Mode }
@@ -124,10 +124,10 @@ view Chip(label: Str) {
 
   <rect
     class="halo"
-    x={-width / 2 - 4}
-    y={-token_height / 2 - 4}
-    width={width + 8}
-    height={token_height + 8}
+    x={-width / 2 - halo_gap}
+    y={-token_height / 2 - halo_gap}
+    width={width + 2 * halo_gap}
+    height={token_height + 2 * halo_gap}
   />
   <rect class="body" x={-width / 2} y={-token_height / 2} width={width} height={token_height}/>
   <text class.symbol={label.char_count() == 1}>{shortened(label)}</text>
