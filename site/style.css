@@ -1,4 +1,5 @@
 @import "stet/look";
+@import "./windows.css";
 
 @palette { color: #23704a; gray: warm }
 
@@ -49,17 +50,3 @@ details.panel { padding: 0.5rem 1rem; }
 
 /* A button that gets the focus is scrolled clear of the comparison's heading. */
 aside button { scroll-margin-block: 4rem; }
-
-@media (max-width: 62rem) {
-  main { grid-template-columns: minmax(0, 1fr); padding-inline: 0.75rem; }
-}
-
-/* This leaves the first screen room for the first token and Play. */
-@media (max-width: 40rem) and (height < 41rem), (height < 36rem) {
-  main { row-gap: 0.5rem; padding-top: 0.5rem; }
-  h1 { font-size: 1.5rem; }
-  hgroup p { display: none; }
-}
-@media (width < 54rem) and (height < 36rem) {
-  header > .wide-only { display: none; }
-}

@@ -6,16 +6,20 @@ import ./frames { Frame, Place }
 import ./tokens { Token }
 import ./tree { Node }
 
+// views/stage.css rounds a token and its halo by half their heights, and sets letters that are
+// `character_width` wide. So it has to change with those.
 pub const token_height = 34
 pub const halo_gap = 4
+const character_width = 10
+
 pub const level_height = 54
 pub const margin = 16
 pub const soil_height = 40
 
 // Drawn as small as can be read, this has a line of the input and the top two places on the stack.
+// The 33rem in views/practice.css includes it.
 pub const least_room_height = 180
 
-const character_width = 10
 const longest_label = 14
 const line_height = 48
 const slot_height = 40

@@ -2,20 +2,21 @@
 import test_tabs { BrowserTab, css, open_blank_tab, wait }
 import ./lesson { Mode }
 
-// Most tests of sight try each `usual` window. A `tightest` one is the smallest of its layout.
+// Most tests of sight try each `usual` window. A `tightest` one is the smallest of one of the
+// layouts in windows.css.
 pub type WindowKind = usual | tightest | other
 
-pub table Screen   | width: Int | height: Int | kind: WindowKind {
-  laptop           | 1366       | 650         | :usual
-  desktop          | 1280       | 800         | :usual
-  phone            | 390        | 800         | :usual
-  least_upright    | 375        | 553         | :tightest
-  least_tall_phone | 375        | 656         | :tightest
-  least_sideways   | 667        | 375         | :tightest
-  least_roomy      | 641        | 576         | :tightest
-  least_two_column | 993        | 375         | :tightest
-  shorter_phone    | 390        | 664         | :other
-  sideways_phone   | 844        | 390         | :other
+pub table Screen      | width: Int | height: Int | kind: WindowKind {
+  laptop              | 1366       | 650         | :usual
+  desktop             | 1280       | 800         | :usual
+  phone               | 390        | 800         | :usual
+  least_short_upright | 375        | 553         | :tightest
+  least_upright       | 375        | 656         | :tightest
+  least_sideways      | 667        | 375         | :tightest
+  least_roomy         | 641        | 576         | :tightest
+  least_two_column    | 993        | 375         | :tightest
+  shorter_phone       | 390        | 664         | :other
+  sideways_phone      | 844        | 390         | :other
 }
 
 pub const usual_screens = Screen.all.filter(screen => screen.kind is :usual)

@@ -12,7 +12,3 @@ input {
 .examples { display: flex; align-items: center; gap: 0.35rem; padding: 3px; overflow-x: auto; }
 .examples > * { flex: none; }
 .examples button { border: 1px solid var(--border); border-radius: 1rem; background: var(--card); }
-
-@media (max-width: 40rem) {
-  input { font-size: 1rem; }
-}

@@ -5,14 +5,3 @@ dl { display: grid; grid-template-columns: auto minmax(0, 1fr); align-items: bas
 dt { color: var(--muted-foreground); }
 dd { margin: 0; font-family: var(--code-font); font-variant-ligatures: none; overflow-wrap: anywhere; }
 .outcome dd { font-size: 1.1rem; }
-
-/* Long forms are set smaller, so that they fit in the window with the controls. */
-@media (max-height: 50rem), (max-width: 40rem) {
-  .long dd { font-size: 0.9rem; line-height: 1.3; }
-}
-@media (max-width: 40rem) {
-  .longest { padding: 0.25rem 0.5rem; }
-  .longest dl { display: block; }
-  .longest dt { float: left; margin-right: 0.5em; }
-  .longest :is(dt, dd) { font-size: 0.75rem; line-height: 1.15; }
-}

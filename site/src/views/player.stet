@@ -101,7 +101,7 @@ view Narration() {
     class.practising={session.mode is :practise}
     class.crowded={finish.are_forms_raised}
     class.stopped={session.frame.move is some(:stop(_))}
-    style.--room="{room.narration_height}px"
+    style.--narration-room="{room.narration_height}px"
   >
     <div role="status">
       <div class="row">

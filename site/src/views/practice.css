@@ -2,11 +2,12 @@
 
 /* A reply's height is reserved, so that the picture doesn't jump when one comes. */
 .said { display: grid; align-items: center; min-height: 1.75rem; }
-/* The rest of a step needs 33rem, so a reply or a score scrolls in what the window has beyond that. */
-.said { --room: max(2.75rem, 100svh - 33rem); }
-.said > * { max-height: var(--room); padding-block: 1px; overflow-y: auto; }
+/* The rest of a step needs 33rem, so a reply or a score scrolls in what the window has beyond that.
+   It's the reason, the other controls and layout.stet's least_room_height, so change it with those. */
+.said { --reply-room: max(2.75rem, 100svh - 33rem); }
+.said > * { max-height: var(--reply-room); padding-block: 1px; overflow-y: auto; }
 /* It also has the room of the table's summary. */
-.said > .score { max-height: calc(var(--room) + 1.5rem); }
+.said > .score { max-height: calc(var(--reply-room) + 1.5rem); }
 p { margin: 0; }
 .reply { color: var(--destructive); }
 
@@ -22,15 +23,3 @@ p { margin: 0; }
 .score strong { font-size: 1.1rem; }
 .review button { width: 1.75rem; height: 24px; min-height: 0; text-align: center; }
 .review [aria-current] { background: var(--selected); }
-
-@media (max-width: 40rem) {
-  .said { min-height: min(3lh, var(--room)); font-size: 0.875rem; }
-}
-
-@media (width > 40rem) and (height < 36rem) {
-  .question { gap: 0.2rem; }
-  .said { min-height: var(--room); line-height: 1.35; }
-  .said, .choices button { font-size: 0.875rem; }
-  .levels { flex-wrap: nowrap; overflow-x: auto; white-space: nowrap; scrollbar-width: none; }
-  .wide-only { display: none; }
-}

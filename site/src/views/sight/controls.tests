@@ -45,7 +45,8 @@ test "the controls keep still on a touch screen, where the words and buttons are
 
 test "however the page has been scrolled, the controls cover no token that a move depends on" {
   set_time_limit(240s)
-  screen = each(Screen.least_upright, Screen.shorter_phone, Screen.least_sideways, Screen.laptop)
+  screen =
+    each(Screen.least_short_upright, Screen.shorter_phone, Screen.least_sideways, Screen.laptop)
   visit = Visit(screen, has_touch: true)
   tab = visit.tab
   for presses in [

@@ -81,7 +81,7 @@ test "the choices stay under the pointer, and each answer is in sight, however l
 
 test "a long score doesn't crowd out a step that's being reviewed" {
   set_time_limit(240s)
-  visit = Visit(each(Screen.least_upright, Screen.least_sideways), has_touch: true)
+  visit = Visit(each(Screen.least_short_upright, Screen.least_sideways), has_touch: true)
   visit.tab.visit("/?expression={"-".repeat(24)}1&mode=practise")
   for _ in 0..50 { visit.tab.click("Show me") }
   visit.expect_in_sight(css(".score strong"))

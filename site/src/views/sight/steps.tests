@@ -67,8 +67,10 @@ test "each way to step brings the move into sight, from either end of the page" 
 
 test "in a short window, three moves leave the stack and the new leaf in sight" {
   set_time_limit(120s)
-  visit =
-    Visit(each(Screen.sideways_phone, Screen.least_sideways, Screen.least_upright), has_touch: true)
+  visit = Visit(
+    each(Screen.sideways_phone, Screen.least_sideways, Screen.least_short_upright),
+    has_touch: true,
+  )
   tab = visit.tab
   tab.type("Expression", "1 + 2 * 3")
   for presses in ["Next, Next, Next", "Practise, Plant, Push, Plant", "Pop"] {
