@@ -3,11 +3,33 @@ import test_tabs { css, open_tab, wait }
 import ./helpers { shuffled }
 import ./link { write_table }
 import ./model { model_reading }
-import ./page_helpers { enter, lit }
+import ./page_helpers { click_each, enter, lit, text_of }
 import ./priorities { Preset }
 import ./tokens { scan }
 
 with test_tabs
+
+test "README.md's example runs as shown" {
+  set_time_limit(120s)
+  tab = open_tab("/")
+  tab.type("Expression", "1 + 2 * 3")
+  expect tab.is_visible("Step 0 of 8")
+  click_each(tab, "Next, Next, Next, Next")
+  expect text_of(tab, ".narration h2") == "Push *"
+  expect text_of(tab, ".narration p").starts_with("* on level 4 binds tighter than + on level 2")
+  tab.click("Last step")
+  expect text_of(tab, "#outcome dd") == "(1 + (2 * 3)) | 1 2 3 * + | 7"
+
+  tab.click("Left to right")
+  expect tab.is_visible("Step 4 of 8")
+  expect tab.texts(css("#comparison :is(h2, p, dd)")) == [
+    "First difference: step 4",
+    "Before: Push *", "(1 + (2 * 3))", "1 2 3 * +", "7",
+    "Now: Pop + and join two trees", "((1 + 2) * 3)", "1 2 + 3 *", "9",
+  ]
+  tab.click("Switch back")
+  expect lit(tab) == "Maths"
+}
 
 test "tokens move from the input, by the stack, into trees, and back" {
   set_time_limit(120s)
